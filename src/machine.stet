@@ -1,0 +1,113 @@
+// A snapshot of a machine: its processes, their tables, and the physical pages that those lead to.
+import ./shape { Route, Shape }
+
+pub type Pid = Size
+pub type Page = Size  // the number of a physical page
+pub type PageCount = Int where 1 <= it <= 65_536
+
+pub table Access | word: Str {
+  read_only      | "read-only"
+  writable       | "writable"
+  copy_on_write  | "copy-on-write"
+  no_access      | "no-access"
+}
+
+// Where an entry is: whose tables it's in, and the indexes that lead to it.
+pub data Place { pid: Pid, route: Route }
+
+// An entry in a table of the last level. `label` says what the process keeps there.
+pub data Mapping { page: Page, access: Access, label: Text }
+
+pub type Entry = empty | table | page(Mapping)
+
+// Where following a route ends. `table` means that the route is too short to reach a page.
+pub type Lookup = stopped(level: Size) | table | page(Mapping)
+
+pub table Refusal | message: Str {
+  pid_taken       | "another process has that pid"
+  no_process      | "there's no such process"
+  no_page         | "the machine has no such physical page"
+  already_mapped  | "the process maps that address already"
+}
+
+// Tables are mostly empty, so only the entries in use are stored, each under its place. `tables`
+// has those that lead to another table, and `mappings` those that lead to a page.
+pub type Machine {
+  pub readonly shape: Shape,
+  pub readonly page_count: PageCount,
+  pub readonly names: Map<Pid, Text> = Map(),
+  pub readonly tables: Set<Place> = Set(),
+  pub readonly mappings: Map<Place, Mapping> = Map(),
+}
+  // Only the last level maps pages, and only pages that exist, for processes that exist.
+  claim every place, mapping in @mappings {
+    place.route.size == @shape.depth() and mapping.page < @page_count and @names.has(place.pid)
+  }
+  claim every place in @tables { place.route.size < @shape.depth() }
+  // Every mapping can be reached from its process's top table.
+  claim every place, _ in @mappings {
+    every level in 0..place.route.size - 1 { @tables.has(place.at_level(level)) }
+  }
+
+// The place of the entry that this route passes through at a level.
+pub fn Place.at_level(self, level: Size) -> Place {
+  require level < @route.size
+
+  Place { pid: @pid, route: @route[..level + 1] }
+}
+
+pub fn Machine.new(shape: Shape, page_count: PageCount) -> Machine { Machine { shape, page_count } }
+
+pub fn Machine.add_process(edit self, pid: Pid, name: Str) {
+  if @names.has(pid) { fail Refusal.pid_taken }
+  @names[pid] = name
+}
+
+// Maps a page, and makes any tables that are missing on the way to it.
+pub fn Machine.map(edit self, place: Place, take mapping: Mapping) {
+  require place.route.size == @shape.depth()
+
+  if not @names.has(place.pid) { fail Refusal.no_process }
+  if mapping.page >= @page_count { fail Refusal.no_page }
+  if @mappings.has(place) { fail Refusal.already_mapped }
+
+  for level in 0..place.route.size - 1 { @tables.add(place.at_level(level)) }
+  @mappings[place] = mapping
+}
+
+// What a table holds at this place. Both the screen and `look_up` read the tables through this.
+pub fn Machine.entry(self, place: Place) -> Entry {
+  if @mappings.get(place) is some(mapping) { return :page(mapping) }
+  if @tables.has(place) { :table } else { :empty }
+}
+
+// Follows a route down from the process's top table, one entry at a time.
+pub fn Machine.look_up(self, place: Place) -> Lookup {
+  require place.route.size <= @shape.depth()
+
+  // It finds a page exactly when one is mapped there, and it finds that page.
+  claim (result is :page(_)) == @mappings.has(place)
+  claim if result is :page(mapping) { @entry(place) == :page(mapping) }
+
+  // It stops at the first empty entry, and at no other.
+  claim if result is :stopped(level) {
+    level < place.route.size
+      and @entry(place.at_level(level)) is :empty
+      and every above in 0..level { @entry(place.at_level(above)) is :table }
+  }
+
+  claim if result is :table {
+    place.route.size < @shape.depth()
+      and every level in 0..place.route.size { @entry(place.at_level(level)) is :table }
+  }
+
+  for level in 0..place.route.size {
+    match @entry(place.at_level(level)) {
+      :empty => return :stopped(level)
+      :table => {}
+      :page(mapping) => return :page(mapping)
+    }
+  }
+
+  :table
+}
