@@ -1,4 +1,6 @@
 // A snapshot of a machine: its processes, their tables, and the physical pages that those lead to.
+part sharing
+
 import ./shape { Route, Shape }
 
 pub type Pid = Size

@@ -1,35 +1,4 @@
-const small = Shape { levels: [1, 1, 1], offset_bits: 4 }
-
-fn at(pid: Pid, route: [Size]) -> Place { Place { pid, route } }
-
-fn to(page: Page, access: Access = :writable) -> Mapping { Mapping { page, access, label: "" } }
-
-// A machine with processes 1, 2 and 3, which map nothing yet.
-fn three_processes(page_count: PageCount = 4) -> Machine {
-  var machine = Machine.new(small, page_count)
-  for pid in 1..=3 { machine.add_process(pid, "p{pid}") }
-  machine
-}
-
-// There are few of each, so that generated mappings often share a table or a page.
-type FewPids = Int where 1 <= it <= 3
-type FewPages = Int where 0 <= it < 4
-type VirtualPage = Int where 0 <= it < 8
-data Row { pid: FewPids, number: VirtualPage, page: FewPages, access: Access }
-
-fn place_of(pid: Pid, number: Size) -> Place { at(pid, [number / 4, number / 2 % 2, number % 2]) }
-
-// Returns the machine, and the plain list of what it maps.
-fn build(rows: [Row]) -> (Machine, List<Row>) {
-  var machine = three_processes(), kept = List<Row>()
-  for row in rows {
-    if kept.any(other => other.pid == row.pid and other.number == row.number) { continue }
-    machine.map(place_of(row.pid, row.number), to(row.page, row.access))
-    kept.push(row)
-  }
-
-  (machine, kept)
-}
+import ./samples { Row, at, build, place_of, three_processes, to }
 
 test "a lookup finds the page, or names the level where it stopped" {
   var machine = three_processes()

@@ -1,0 +1,38 @@
+// Small machines for the tests to share.
+import ./machine { Access, Machine, Mapping, Page, PageCount, Pid, Place }
+import ./shape { Shape }
+
+pub const small = Shape { levels: [1, 1, 1], offset_bits: 4 }
+
+pub fn at(pid: Pid, route: [Size]) -> Place { Place { pid, route } }
+
+pub fn to(page: Page, access: Access = :writable) -> Mapping { Mapping { page, access, label: "" } }
+
+// A machine with processes 1, 2 and 3, which map nothing yet.
+pub fn three_processes(page_count: PageCount = 4) -> Machine {
+  var machine = Machine.new(small, page_count)
+  for pid in 1..=3 { machine.add_process(pid, "p{pid}") }
+  machine
+}
+
+// There are few of each, so that generated mappings often share a table or a page.
+pub type FewPids = Int where 1 <= it <= 3
+pub type FewPages = Int where 0 <= it < 4
+pub type VirtualPage = Int where 0 <= it < 8
+pub data Row { pid: FewPids, number: VirtualPage, page: FewPages, access: Access }
+
+pub fn place_of(pid: Pid, number: Size) -> Place {
+  at(pid, [number / 4, number / 2 % 2, number % 2])
+}
+
+// Returns the machine, and the plain list of what it maps.
+pub fn build(rows: [Row]) -> (Machine, List<Row>) {
+  var machine = three_processes(), kept = List<Row>()
+  for row in rows {
+    if kept.any(other => other.pid == row.pid and other.number == row.number) { continue }
+    machine.map(place_of(row.pid, row.number), to(row.page, row.access))
+    kept.push(row)
+  }
+
+  (machine, kept)
+}

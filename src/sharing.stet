@@ -1,0 +1,113 @@
+// The way back up: who maps each physical page, and what that means for the machine's memory.
+part of machine
+
+// Which processes map a physical page. One that maps it at two addresses is still its only user.
+pub type Users = nobody | only(Pid) | several
+
+pub spec fn Machine.is_mapped(self, page: Int) -> Bool {
+  any _, mapping in @mappings { mapping.page == page }
+}
+
+pub spec fn Machine.is_mapped_by(self, page: Int, pid: Pid) -> Bool {
+  any place, mapping in @mappings { mapping.page == page and place.pid == pid }
+}
+
+pub spec fn Machine.is_mapped_by_another(self, page: Int, pid: Pid) -> Bool {
+  any place, mapping in @mappings { mapping.page == page and place.pid != pid }
+}
+
+// Every entry that maps this page, by pid and then by address.
+pub fn Machine.mappers(self, page: Page) -> List<Place> {
+  claim every place in result { @mappings.get(place)?.page == page }
+  claim every place, mapping in @mappings { mapping.page != page or result.has(place) }
+
+  places = @mappings.filter((_, mapping) => mapping.page == page).keys()
+  places.sorted_by(place => (place.pid, place.route[..]))
+}
+
+// The users of each physical page, by its number.
+pub fn Machine.users(self) -> List<Users> {
+  claim result.size == @page_count
+  claim every page, users in result { (users is :nobody) == not @is_mapped(page) }
+  claim every page, users in result {
+    every pid: Pid {
+      (users == :only(pid)) == (@is_mapped_by(page, pid) and not @is_mapped_by_another(page, pid))
+    }
+  }
+
+  var users = List.filled(@page_count, Users.nobody)
+  for place, mapping in @mappings {
+    // Each page's users are those of the entries that have been visited.
+    invariant every page, known in users {
+      match known {
+        :nobody => every at, seen in @mappings { _rest.has(at) or seen.page != page }
+        :only(pid) => @is_mapped_by(page, pid)
+          and every at, seen in @mappings { _rest.has(at) or seen.page != page or at.pid == pid }
+        :several => every pid: Pid { @is_mapped_by_another(page, pid) }
+      }
+    }
+
+    users[mapping.page] = users[mapping.page].joined_by(place.pid)
+  }
+
+  users
+}
+
+fn Users.joined_by(self, pid: Pid) -> Users {
+  if self is :nobody or self == :only(pid) { :only(pid) } else { :several }
+}
+
+pub fn Machine.pages_in_use(self) -> Size {
+  // A page counts once, however many entries map it.
+  claim result == range_list(0, @page_count).count(page => @is_mapped(page))
+
+  @users().count(users => users is not :nobody)
+}
+
+// The pages that ending this process would free, in order.
+pub fn Machine.freed_by(self, pid: Pid) -> List<Page> {
+  claim every page: Page {
+    result.has(page) == (@is_mapped_by(page, pid) and not @is_mapped_by_another(page, pid))
+  }
+
+  var freed = List<Page>()
+  for page, users in @users() {
+    if users == :only(pid) { freed.push(page) }
+  }
+
+  freed
+}
+
+// The physical pages that this process maps.
+pub fn Machine.pages_of(self, pid: Pid) -> Set<Page> {
+  claim every page: Page { result.has(page) == @is_mapped_by(page, pid) }
+
+  var pages = Set<Page>()
+  for place, mapping in @mappings {
+    if place.pid == pid { pages.add(mapping.page) }
+  }
+
+  pages
+}
+
+// Removes a process with all of its tables, and returns the pages that this has freed.
+pub fn Machine.end_process(edit self, pid: Pid) -> List<Page> {
+  claim result == (old self).freed_by(pid)
+  claim not @names.has(pid)
+
+  // A page is reported as freed exactly when it was in use and now isn't.
+  claim every page: Page {
+    result.has(page) == ((old self).is_mapped(page) and not @is_mapped(page))
+  }
+
+  // Nobody else's tables change.
+  claim every place: Place {
+    @entry(place) == if place.pid == pid { Entry.empty } else { (old self).entry(place) }
+  }
+
+  freed = @freed_by(pid)
+  @mappings.retain((place, _) => place.pid != pid)
+  @tables.retain(place => place.pid != pid)
+  @names.retain((other, _) => other != pid)
+  freed
+}
