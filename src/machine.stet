@@ -1,5 +1,5 @@
 // A snapshot of a machine: its processes, their tables, and the physical pages that those lead to.
-part sharing
+part access, sharing
 
 import ./shape { Route, Shape }
 

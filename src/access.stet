@@ -1,0 +1,80 @@
+// What happens when a process reads or writes a page that it maps.
+part of machine
+
+pub type Operation = read | write
+pub type Outcome = succeeds | copies | faults
+
+// An outcome, with the reason for it.
+pub table Verdict | outcome: Outcome {
+  allowed         | :succeeds
+  last_mapper     | :succeeds
+  must_copy       | :copies
+  out_of_memory   | :faults
+  write_forbidden | :faults
+  all_forbidden   | :faults
+}
+
+table judge(operation: Operation, access: Access, is_shared: Bool, has_free_page: Bool) -> Verdict {
+  _      | :no_access     | _     | _     => :all_forbidden
+  :read  | _              | _     | _     => :allowed
+  :write | :writable      | _     | _     => :allowed
+  :write | :read_only     | _     | _     => :write_forbidden
+  :write | :copy_on_write | false | _     => :last_mapper
+  :write | :copy_on_write | true  | true  => :must_copy
+  :write | :copy_on_write | true  | false => :out_of_memory
+}
+
+// Whether another entry maps the same page. It may be in the same process's tables.
+pub fn Machine.is_shared(self, place: Place) -> Bool {
+  require @mappings.has(place)
+
+  page = @mappings[place].page
+  @mappings.any((other, mapping) => mapping.page == page and other != place)
+}
+
+// The lowest physical page that nobody maps.
+pub fn Machine.free_page(self) -> Page? {
+  claim if result is some(page) { page < @page_count and not @is_mapped(page) }
+  claim if result is none {
+    every page in 0..@page_count { @is_mapped(page) }
+  }
+
+  @users().find_where(users => users is :nobody)
+}
+
+pub fn Machine.verdict(self, place: Place, operation: Operation) -> Verdict {
+  require @mappings.has(place)
+
+  judge(operation, @mappings[place].access, @is_shared(place), @free_page() is not none)
+}
+
+// Writes to the page at this place, as far as the tables can show it.
+pub fn Machine.write(edit self, place: Place) -> Verdict {
+  require @mappings.has(place)
+
+  // It does what `verdict` said that it would.
+  claim result == (old self).verdict(place, :write)
+  claim if result.outcome is :faults { identical(self, old self) }
+  claim if result.outcome is not :faults { @mappings[place].access is :writable }
+  claim (result.outcome is :copies) == (@mappings[place].page != (old @mappings)[place].page)
+
+  // A protected page is never written, and nobody else sees a write to a copy-on-write page.
+  claim if (old @mappings)[place].access is :read_only | :no_access { result.outcome is :faults }
+  claim if (old @mappings)[place].access is :copy_on_write and result.outcome is not :faults {
+    every other, mapping in @mappings { other == place or mapping.page != @mappings[place].page }
+  }
+
+  claim every other: Place { other == place or @entry(other) == (old self).entry(other) }
+
+  verdict = @verdict(place, :write)
+  if verdict.outcome is :faults { return verdict }
+
+  page = if verdict.outcome is :copies {
+    @free_page() else panic("a copy is only promised when a page is free")
+  } else {
+    @mappings[place].page
+  }
+
+  @mappings[place] = Mapping { ..@mappings[place], page, access: :writable }
+  verdict
+}
