@@ -51,6 +51,9 @@ pub type Machine {
     every level in 0..place.route.size - 1 { @tables.has(place.at_level(level)) }
   }
 
+// Pages are shown in hex, so that they can be recognized in a physical address.
+pub fn page_text(page: Page) -> Text { "0x{page.hex(2)}" }
+
 // The place of the entry that this route passes through at a level.
 pub fn Place.at_level(self, level: Size) -> Place {
   require level < @route.size

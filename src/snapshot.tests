@@ -1,0 +1,55 @@
+import ./samples { Row, at, build }
+
+const header = "levels 2 2\noffset 4\npages 8\n"
+
+// Returns why the text is refused, as main would word it.
+fn complaint(text: Str) -> Text {
+  _ = parse(text) catch e { return "{e.line_number}: {e.message}" }
+  "accepted"
+}
+
+test "a snapshot may have comments, blank lines, CR LF, a byte-order mark and decimals" {
+  machine = parse("\u{feff}# mine\r\n{header}\nprocess 7 my shell # hi\r\n\t0xE0 5 writable a  b\n")
+  expect machine.shape == Shape { levels: [2, 2], offset_bits: 4 } and machine.page_count == 8
+  expect machine.names[7] == "my shell"
+  expect machine.look_up(at(7, [3, 2]))
+    == :page(Mapping { page: 5, access: :writable, label: "a b" })
+}
+
+test "a wrong header is refused" {
+  levels =
+    each("", "levels", "levels 3", "levels 1 1 1 1 1", "levels 0 3", "levels 3 11", "pages 4")
+  expect complaint(levels).contains("expected `levels`")
+  expect complaint("levels 2 2\n").starts_with("2: expected `offset`")
+  expect complaint("levels 2 2\noffset 17").starts_with("2: expected `offset`")
+  expect complaint("levels 2 2\noffset 4\npages 0").starts_with("3: expected `pages`")
+  expect complaint("levels 2 2\noffset 4\npages 65537").starts_with("3: expected `pages`")
+  expect complaint("{header}0 0 writable") == "4: expected `process PID NAME`"
+}
+
+test "a wrong line is refused, with its number and the reason" {
+  (line, reason) = each(
+    ("process 1 again", "another process has that pid"),
+    ("process 2", "expected `process PID NAME`"),
+    ("process -2 x", "the pid isn't a number"),
+    ("0x10 1", "expected `process PID NAME` or `ADDRESS PAGE ACCESS LABEL`"),
+    ("0x 1 writable", "expected an address, such as 0x1000"),
+    ("0xffffffffffffffffff 1 writable", "expected an address, such as 0x1000"),
+    ("0x100 1 writable", "the address has more bits than the levels and the offset"),
+    ("0x11 1 writable", "the address isn't at the start of a page"),
+    ("0x10 one writable", "expected a physical page, such as 0x1f"),
+    ("0x10 8 writable", "the machine has no such physical page"),
+    ("0x10 1 rw", "expected read-only, writable, copy-on-write or no-access"),
+    ("0 1 writable", "the process maps that address already"),
+  )
+  expect complaint("{header}process 1 a\n0 0 writable\n{line}") == "6: {reason}"
+}
+
+test "a machine reads back as it was written" (rows: List<Row>) {
+  (machine, _) = build(rows)
+  expect parse(format(machine)) == machine
+}
+
+test "no line makes the reader panic" (words: List<Text>) {
+  _ = complaint("{header}process 1 a\n{words.join(" ")}")
+}
