@@ -1,0 +1,94 @@
+// The first screen: the processes beside a map of physical memory.
+part of view
+
+const process_columns = [
+  ui.TableColumn { title: "Pid", width: :fit, align: :right },
+  ui.TableColumn { title: "Process" },
+  ui.TableColumn { title: "Pages", width: :fixed(5), align: :right },
+  ui.TableColumn { title: "Shared", width: :fixed(6), align: :right },
+  ui.TableColumn { title: "Own", width: :fixed(5), align: :right },
+]
+
+// What a physical page is to the selected process. Each has a mark, so that color isn't needed.
+table Tile | mark: Str | style: Style {
+  own      | "■"       | Style { color: :green, bold: true }
+  shared   | "◆"       | Style { color: :yellow, bold: true }
+  others   | "□"       | Style {}
+  free     | "·"       | Style { dim: true }
+}
+
+table tile_for(users: Users, is_mapped_by_selected: Bool) -> Tile {
+  :nobody  | _     => :free
+  _        | false => :others
+  :only(_) | true  => :own
+  :several | true  => :shared
+}
+
+fn overview(edit app: App) {
+  ui.column(height: :fixed(2), padding: (1, 0), () => ui.text(words.machine_total(app.machine)))
+  ui.row(height: :fill, () => {
+    ui.panel("Processes", width: :fill, padding: (1, 0), () => process_list(edit app))
+    ui.panel("Physical pages", width: :fill, padding: (1, 0), () => memory_map(edit app))
+  })
+
+  ui.column(height: :fixed(3), padding: (1, 0), () => {
+    if ui.has_focus("pages") {
+      ui.text(words.page_summary(app.machine, app.page_cursor))
+    } else if app.selected_pid() is some(pid) {
+      ui.text(words.process_summary(app.machine, pid))
+    } else {
+      ui.text("No process is running, so every page is free.")
+    }
+  })
+}
+
+fn process_list(edit app: App) {
+  machine = app.machine
+  app.process_row = ui.table_list(
+    "processes",
+    process_columns,
+    machine.names.size,
+    app.process_row,
+    (row, column) => {
+      cell = process_cell(machine, machine.names.key_at(row), column)
+      ui.label(cell, align: process_columns[column].align)
+    },
+  )
+
+  if ui.is_pressed(:right, help: "pages") { ui.focus("pages") }
+}
+
+fn process_cell(machine: Machine, pid: Pid, column: Size) -> Text {
+  match column {
+    0 => "{pid}"
+    1 => machine.names[pid]
+    2 => "{machine.pages_of(pid).size}"
+    3 => "{machine.pages_of(pid).size - machine.freed_by(pid).size}"
+    else => "{machine.freed_by(pid).size}"
+  }
+}
+
+fn memory_map(edit app: App) {
+  users = app.machine.users()
+  selected = if app.selected_pid() is some(pid) { app.machine.pages_of(pid) } else { Set<Page>() }
+  digits = (users.size - 1).hex(2).size
+
+  ui.with_size((width, _) => {
+    columns = tiles_across(width, digits + 2)
+
+    // Each tile is followed by a gap, or by the scrollbar.
+    exact = ui.Length.fixed(columns * (digits + 2))
+    app.page_cursor = ui.grid("pages", users.size, app.page_cursor, columns, width: exact, page => {
+      tile = tile_for(users[page], selected.has(page))
+      ui.label("{tile.mark}{page.hex(digits)}", style: tile.style)
+    })
+  })
+
+  legend = Tile.all.map(tile => Run { text: "{tile.mark} {tile.name}  ", style: tile.style })
+  ui.styled_text(legend, wraps: false)
+}
+
+// A power of two, so that the pages' hex numbers line up in columns.
+fn tiles_across(width: Size, tile_width: Size) -> ui.GridColumns {
+  [16, 8, 4, 2].first_where(count => count * tile_width <= width) else 1
+}
