@@ -1,12 +1,23 @@
 // What the student is looking at, and what they can do. This module knows nothing about drawing.
-import ./machine { Machine, Page, Pid }
+import ./descent { Descent }
+import ./machine { Machine, Page, Pid, Place }
+import ./prefix { Radix }
+
+pub type Screen = overview | tables(Descent)
+
+// The ways to move through the tables without typing.
+pub type Move = down_a_level | up_a_level | previous_entry | next_entry | next_used_entry
 
 pub data App {
   // The state is copied for every key, so the machine is shared and not held directly.
   machine: Frozen<Machine>,
   source: Text,  // where the machine came from, such as "seed 7"
+  screen: Screen = :overview,
+  trail: List<Screen> = [],  // the screens that led to this one
   process_row: Size = 0,
   page_cursor: Page = 0,
+  radix: Radix = :hex,
+  notice: Text = "",  // what the last key did, or why it did nothing
 }
 
 pub fn App.new(take machine: Machine, source: Str) -> App {
@@ -15,4 +26,72 @@ pub fn App.new(take machine: Machine, source: Str) -> App {
 
 pub fn App.selected_pid(self) -> Pid? {
   if @process_row < @machine.names.size { @machine.names.key_at(@process_row) } else { none }
+}
+
+fn App.open(edit self, take screen: Screen) { @trail.push(replace(edit @screen, screen)) }
+
+pub fn App.go_back(edit self) {
+  if @trail.pop() is some(earlier) { @screen = earlier }
+}
+
+pub fn App.open_tables(edit self, place: Place) { @open(:tables(Descent.new(@machine, place))) }
+
+pub fn App.open_selected_process(edit self) {
+  if @selected_pid() is some(pid) { @open_tables(Place { pid, route: [] }) }
+}
+
+pub fn App.switch_radix(edit self) {
+  @radix = if @radix is :hex { :binary } else { :hex }
+}
+
+// On the overview, this starts an address in the selected process.
+pub fn App.type_digit(edit self, digit: Size) {
+  if @screen is :overview { @open_selected_process() }
+  :tables(descent) = edit @screen else return
+  if descent.type_digit(@machine, @radix, digit) { return }
+
+  @notice = if descent.prefix.is_complete() {
+    "The address is complete. Backspace erases a digit, and x starts again."
+  } else if @radix is :binary {
+    "A bit is 0 or 1. Tab switches to hex."
+  } else {
+    "That digit is too large: an address here has {@machine.shape.address_bits()} bits."
+  }
+}
+
+pub fn App.erase_digit(edit self) {
+  if edit @screen is :tables(descent) { descent.erase_digit(@machine, @radix) }
+}
+
+pub fn App.clear_address(edit self) {
+  if edit @screen is :tables(descent) {
+    descent = Descent.new(@machine, Place { pid: descent.pid, route: [] })
+  }
+}
+
+// A pasted address is a whole number in hex, so it may leave out its leading zeros.
+pub fn App.paste_address(edit self, text: Str) {
+  bits = @machine.shape.address_bits()
+  digits = text.trim().lower_ascii()
+  if digits.trim_prefix("0x").parse_digits(16) is some(address) and address < 1 << bits {
+    if @screen is :overview { @open_selected_process() }
+    @clear_address()
+    :tables(descent) = edit @screen else return
+    for bit in reverse 0..bits {
+      _ = descent.type_digit(@machine, :binary, (address >> bit) % 2)
+    }
+  } else {
+    @notice = "That isn't a {bits}-bit address in hex."
+  }
+}
+
+pub fn App.move(edit self, move: Move) {
+  :tables(descent) = edit @screen else return
+  match move {
+    :down_a_level => descent.go_down(@machine)
+    :up_a_level => descent.go_up(@machine)
+    :previous_entry => descent.move_cursor(@machine, -1)
+    :next_entry => descent.move_cursor(@machine, 1)
+    :next_used_entry => descent.skip_to_used(@machine)
+  }
 }

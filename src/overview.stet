@@ -55,7 +55,9 @@ fn process_list(edit app: App) {
     },
   )
 
+  if ui.is_pressed(:enter, help: "tables") { app.open_selected_process() }
   if ui.is_pressed(:right, help: "pages") { ui.focus("pages") }
+  address_keys(edit app)
 }
 
 fn process_cell(machine: Machine, pid: Pid, column: Size) -> Text {

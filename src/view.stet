@@ -1,22 +1,44 @@
 // What every screen has in common. Each screen, with its keys, is a part of this module.
-part overview
+part overview, ruler, tables
 
 import extra/term_ui as ui
-import extra/tui { Run, Style }
+import extra/tui { Color, Frame, Run, Style }
 import ./app { App }
-import ./machine { Machine, Page, Pid, Users }
+import ./descent { Descent }
+import ./machine { Machine, Operation, Outcome, Page, Pid, Place, Users }
+import ./prefix { Prefix }
+import ./shape { Shape }
 import ./words
 
 const strong = Style { bold: true }
 const faint = Style { dim: true }
+const success = Style { color: :green, bold: true }
+const caution = Style { color: :yellow, bold: true }
+const alarm = Style { color: :red, bold: true }
+
+table outcome_style(outcome: Outcome) -> Style {
+  :succeeds => success
+  :copies   => caution
+  :faults   => alarm
+}
 
 // This runs again after every key, so the state changes only inside a handler.
 pub fn show(edit app: App) {
-  title_bar(app)
-  overview(edit app)
+  // A notice lasts until the next key, which goes on to its handler.
+  ui.intercept_keys(_ => {
+    app.notice.clear()
+    false
+  })
 
+  title_bar(app)
+  match copy app.screen {
+    :overview => overview(edit app)
+    :tables(descent) => tables_screen(edit app, descent)
+  }
+
+  if app.screen is not :overview and ui.is_pressed(:escape, help: "back") { app.go_back() }
   if ui.is_pressed(:char('q'), help: "quit") { ui.quit() }
-  ui.key_help()
+  if app.notice.is_empty() { ui.key_help() } else { ui.label(app.notice, style: caution) }
 }
 
 fn title_bar(app: App) {
@@ -24,4 +46,16 @@ fn title_bar(app: App) {
     ui.label("Down the Page Tables", style: strong)
     ui.label(app.source, style: faint, align: :right, width: :fill)
   })
+}
+
+// Says what a read and a write through this entry would do, and why.
+fn verdict_lines(machine: Machine, place: Place) {
+  for operation in Operation.all {
+    verdict = machine.verdict(place, operation)
+    ui.styled_text([
+      Run { text: "A {operation.name} " },
+      Run { text: words.outcome(verdict.outcome), style: outcome_style(verdict.outcome) },
+      Run { text: ": {words.reason(verdict)}" },
+    ])
+  }
 }

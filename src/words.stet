@@ -1,5 +1,8 @@
 // The sentences that explain the machine to a student.
-import ./machine { Machine, Page, Pid, page_text }
+import ./descent { Descent }
+import ./machine { Machine, Mapping, Outcome, Page, Pid, Verdict, page_text }
+import ./prefix { Prefix }
+import ./shape { Shape }
 
 pub fn process_title(machine: Machine, pid: Pid) -> Text { "{machine.names[pid]} (pid {pid})" }
 
@@ -38,4 +41,86 @@ pub fn page_summary(machine: Machine, page: Page) -> Text {
   processes = Set.of(mappers.map(place => place.pid)).size
   "Page {page_text(page)} is mapped by {mappers.size.with_noun("entry", "entries")} "
     + "in {processes.with_noun("process", "processes")}, and counts once in the machine's total."
+}
+
+// The code counts levels from 0, and students from 1.
+pub fn level_name(level: Size) -> Text { "level {level + 1}" }
+
+pub fn bit_range(low_bit: Size, end_bit: Size) -> Text {
+  if end_bit - low_bit == 1 { "{low_bit}" } else { "{end_bit - 1}-{low_bit}" }
+}
+
+// An entry is named by the bits that choose it.
+pub fn entry_name(shape: Shape, level: Size, index: Size) -> Text {
+  index.to_radix(2, shape.levels[level])
+}
+
+fn bits_choose(shape: Shape, level: Size) -> Text {
+  range = bit_range(shape.low_bit(level), shape.end_bit(level))
+  if shape.levels[level] == 1 { "Bit {range} chooses" } else { "Bits {range} choose" }
+}
+
+// For a lookup that's waiting in a table for more bits.
+pub fn narrowing(machine: Machine, descent: Descent) -> Text {
+  shape = machine.shape
+  level = descent.level(machine)
+  (first, last) = descent.prefix.candidates(level)
+  used = descent.used_candidates(machine).size
+  place = descent.place_in(level, descent.cursor)
+  covered = Prefix.of_route(shape, place.route)
+  content = match machine.entry(place) {
+    :empty => "is empty"
+    :table => "leads to a {level_name(level + 1)} table"
+    :page(mapping) => "maps {mapped_page(mapping)}"
+  }
+
+  "{bits_choose(shape, level)} an entry in the {level_name(level)} table.\n"
+    + "{last - first + 1} of its {shape.table_size(level)} entries are possible, "
+    + "with {used} of those in use.\n"
+    + "Entry {entry_name(shape, level, descent.cursor)} covers "
+    + "{shape.address_text(covered.lowest)}-{shape.address_text(covered.highest())}, and {content}."
+}
+
+pub fn failure(shape: Shape, descent: Descent, level: Size) -> Text {
+  missing = if level + 1 < shape.depth() { "{level_name(level + 1)} table" } else { "page" }
+  "Fault: the lookup stopped at {level_name(level)}.\n"
+    + "{bits_choose(shape, level)} entry {entry_name(shape, level, descent.index_at(level))}, "
+    + "which is empty, so there's no {missing} to go to.\nA read or a write here would fault."
+}
+
+// Until the offset is complete, this gives the range of addresses that it could be.
+pub fn translation(shape: Shape, prefix: Prefix, mapping: Mapping) -> Text {
+  var from = shape.address_text(prefix.lowest)
+  var to = physical_text(shape, mapping.page, prefix.lowest)
+  if not prefix.is_complete() {
+    from.add("-{shape.address_text(prefix.highest())}")
+    to.add("-{physical_text(shape, mapping.page, prefix.highest())}")
+  }
+
+  "{from} → physical {to}\nIt's in {mapped_page(mapping)}."
+}
+
+// Has as many digits as the page's number and the offset need, even if the first are zeros.
+fn physical_text(shape: Shape, page: Page, address: Size) -> Text {
+  "0x{shape.physical_address(page, address).hex(2 + shape.offset_bits / 4)}"
+}
+
+fn mapped_page(mapping: Mapping) -> Text {
+  purpose = if mapping.label.is_empty() { "" } else { "{mapping.label}, " }
+  "page {page_text(mapping.page)} ({purpose}{mapping.access.word})"
+}
+
+pub table reason(verdict: Verdict) -> Str {
+  :allowed         => "the entry allows it."
+  :last_mapper     => "no other entry maps the page, so there's no need for a copy."
+  :must_copy       => "another entry maps it, so the writer gets its own."
+  :out_of_memory   => "the shared page has to be copied, and no page is free."
+  :write_forbidden => "the entry is read-only."
+  :all_forbidden   => "the entry allows no access at all."
+}
+
+pub table outcome(kind: Outcome) -> Str {
+  :succeeds => "succeeds"
+  :copies   => "copies the page"
+  :faults   => "faults"
 }

@@ -1,0 +1,46 @@
+import ./screens { after, down, left, right }
+
+test "a whole address is translated, however it's entered" {
+  keys = each("05a7", "\r0x05A7", "\r\t0000010110100111", "\x1b[200~0x5a7\n\x1b[201~", "0f\x7f5a7")
+  expect after(keys)
+    .contains("0x05a7 → physical 0x04a7 It's in page 0x04 (globals, copy-on-write).")
+  expect after(keys).contains("A read succeeds") and after(keys).contains("A write copies the page")
+}
+
+test "the ruler shows which bits belong to which level" {
+  expect after("05a").contains("level 1 level 2 level 3 offset bits 15-13 12-11 10-8 7-0")
+  expect after("05a").contains("binary 000 00 101 1010····")
+}
+
+test "each digit narrows the entries" {
+  expect after("\r")
+    .contains("level 1 table. 8 of its 8 entries are possible, with 3 of those in use")
+  expect after("\r\t1").contains("4 of its 8 entries are possible, with 2 of those in use")
+  expect after("f")
+    .contains("level 2 table. 2 of its 4 entries are possible, with 1 of those in use")
+  expect after("f").contains("Entry 11 covers 0xf800-0xffff, and leads to a level 3 table.")
+  expect after("ff").contains("0xff00-0xffff → physical 0x0600-0x06ff")
+}
+
+test "a failed lookup names its level" {
+  expect after("4000").contains("stopped at level 1. Bits 15-13 choose entry 010, which is empty")
+  expect after("0800").contains("stopped at level 2. Bits 12-11 choose entry 01, which is empty")
+  expect after("0600").contains("stopped at level 3. Bits 10-8 choose entry 110, which is empty")
+}
+
+test "the same address means something else in another process" {
+  expect after("0400").contains("physical 0x0100")
+  expect after("{down}{down}0400").contains("physical 0x0000")
+}
+
+test "the arrows go down the tables and back" {
+  expect after("\rn{right}{right}{right}").contains("0x8000-0x80ff → physical 0x0200-0x02ff")
+  expect after("8000{left}{down}").contains("Entry 001 covers 0x8100-0x81ff, and is empty.")
+  expect after("8000\x1b").contains("Physical pages")
+}
+
+test "a key that's refused says why, until the next one" {
+  expect after("05a7f").contains("The address is complete.")
+  expect after("\r\t2").contains("A bit is 0 or 1.") and not after("\r\t21").contains("A bit is")
+  expect after("\r\x1b[200~10000\x1b[201~").contains("That isn't a 16-bit address in hex.")
+}
