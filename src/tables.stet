@@ -8,8 +8,8 @@ fn tables_screen(edit app: App, descent: Descent) {
       draw_ruler(edit frame, app.machine.shape, descent.prefix)
     })
 
-    ui.spacer()
-    ui.column(height: :fixed(4), () => lookup_report(app.machine, descent))
+    ui.canvas((edit frame) => draw_levels(edit frame, app.machine, descent))
+    ui.column(height: :fixed(5), () => lookup_report(app.machine, descent))
   })
 
   tables_keys(edit app)

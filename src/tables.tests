@@ -1,4 +1,6 @@
-import ./screens { after, down, left, right }
+import ./invent
+import ./screens { after, down, left, right, screen_of }
+import ./snapshot
 
 test "a whole address is translated, however it's entered" {
   keys = each("05a7", "\r0x05A7", "\r\t0000010110100111", "\x1b[200~0x5a7\n\x1b[201~", "0f\x7f5a7")
@@ -43,4 +45,57 @@ test "a key that's refused says why, until the next one" {
   expect after("05a7f").contains("The address is complete.")
   expect after("\r\t2").contains("A bit is 0 or 1.") and not after("\r\t21").contains("A bit is")
   expect after("\r\x1b[200~10000\x1b[201~").contains("That isn't a 16-bit address in hex.")
+}
+
+test "the tables mark what's chosen, possible, ruled out and empty" {
+  screen = after("f")
+  expect screen.contains("▶ 111 table") and screen.contains("│ 100 table")
+  expect screen.contains("│ 01 -") and screen.contains("· 10 -") and screen.contains("› 11 table")
+  expect screen.contains("not reached") and after("e8").contains("✗ 01 -")
+}
+
+test "large tables scroll and slide to keep the chosen entry in view" {
+  x86_64 =
+    snapshot.parse("levels 9 9 9 9\noffset 12\npages 9\nprocess 1 a\n0x7fffffffe000 8 writable")
+  screen = screen_of(App.new(x86_64, ""), "7fffffffe123")
+  expect screen.contains("▶ 111111110 0x08 rw") and screen.contains("physical 0x08123")
+}
+
+// The entries that are marked as chosen or failed, from the leftmost table to the rightmost.
+fn marked_entries(screen: Str) -> List<Text> {
+  var found = List<(Int, Text)>()
+  for line in screen.lines() {
+    chars = line.char_list()
+    for column in 1..chars.size - 15 {
+      if chars[column - 1] == '│' and chars[column] is '▶' | '✗' {
+        found.push((column, chars[column..column + 11].map(char => "{char}").join("").trim()))
+      }
+    }
+  }
+
+  found.sorted().map(pair => pair.1)
+}
+
+// This reads the screen as a student would, and works the address out by the teaching shape alone.
+test "the tables that are drawn lead to the answer that's given" (seed: u8, pick: u8, flip: u8) {
+  invented = invent.from_seed(seed)
+  first_pid = invented.names.key_at(0)
+  own = invented.mappings.keys().filter(place => place.pid == first_pid)
+
+  // Flipping one bit of a mapped address makes lookups that stop at every level.
+  address = invented.shape.address(own[pick % own.size].route) ^ (1 << (flip % 24))
+  screen = screen_of(App.new(invented, ""), address.hex(6))
+  marked = marked_entries(screen)
+  bits = address.to_radix(2, 24)
+  for level, entry in marked[..marked.size - 1] {
+    expect entry == "▶ {bits[level * 3..level * 3 + 3]} table"
+  }
+
+  [mark, index, content] = marked[marked.size - 1].words().list() else panic("not an entry")
+  expect index == bits[marked.size * 3 - 3..marked.size * 3]
+  if mark == "✗" {
+    expect content == "-" and screen.contains("stopped at level {marked.size}.")
+  } else {
+    expect marked.size == 4 and screen.contains("physical {content}{(address % 4096).hex(3)}")
+  }
 }

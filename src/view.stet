@@ -1,11 +1,11 @@
 // What every screen has in common. Each screen, with its keys, is a part of this module.
-part overview, ruler, tables
+part levels, overview, ruler, tables
 
 import extra/term_ui as ui
 import extra/tui { Color, Frame, Run, Style }
 import ./app { App }
 import ./descent { Descent }
-import ./machine { Machine, Operation, Outcome, Page, Pid, Place, Users }
+import ./machine { Access, Entry, Machine, Operation, Outcome, Page, Pid, Place, Users, page_text }
 import ./prefix { Prefix }
 import ./shape { Shape }
 import ./words
