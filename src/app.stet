@@ -3,7 +3,7 @@ import ./descent { Descent }
 import ./machine { Machine, Page, Pid, Place }
 import ./prefix { Radix }
 
-pub type Screen = overview | tables(Descent)
+pub type Screen = overview | tables(Descent) | page(page: Page, row: Size)
 
 // The ways to move through the tables without typing.
 pub type Move = down_a_level | up_a_level | previous_entry | next_entry | next_used_entry
@@ -16,6 +16,7 @@ pub data App {
   trail: List<Screen> = [],  // the screens that led to this one
   process_row: Size = 0,
   page_cursor: Page = 0,
+  came_from_map: Bool = false,  // whether the overview was left from a page, and not a process
   radix: Radix = :hex,
   notice: Text = "",  // what the last key did, or why it did nothing
 }
@@ -37,7 +38,23 @@ pub fn App.go_back(edit self) {
 pub fn App.open_tables(edit self, place: Place) { @open(:tables(Descent.new(@machine, place))) }
 
 pub fn App.open_selected_process(edit self) {
+  @came_from_map = false
   if @selected_pid() is some(pid) { @open_tables(Place { pid, route: [] }) }
+}
+
+pub fn App.open_page(edit self, page: Page) {
+  @came_from_map = true
+  @open(:page(page, 0))
+}
+
+// Opens the page that this entry maps, with the entry selected among the page's mappers.
+fn App.open_page_from(edit self, place: Place) {
+  page = @machine.mappings[place].page
+  @open(:page(page, @machine.mappers(page).find(place) else panic("a page lists every mapper")))
+}
+
+pub fn App.select_mapper(edit self, row: Size) {
+  if @screen is :page(page, _) { @screen = :page(page, row) }
 }
 
 pub fn App.switch_radix(edit self) {
@@ -88,6 +105,7 @@ pub fn App.paste_address(edit self, text: Str) {
 pub fn App.move(edit self, move: Move) {
   :tables(descent) = edit @screen else return
   match move {
+    :down_a_level if descent.lookup(@machine) is :page(_) => @open_page_from(descent.place())
     :down_a_level => descent.go_down(@machine)
     :up_a_level => descent.go_up(@machine)
     :previous_entry => descent.move_cursor(@machine, -1)

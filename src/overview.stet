@@ -25,6 +25,7 @@ table tile_for(users: Users, is_mapped_by_selected: Bool) -> Tile {
 }
 
 fn overview(edit app: App) {
+  ui.autofocus(if app.came_from_map { "pages" } else { "processes" })
   ui.column(height: :fixed(2), padding: (1, 0), () => ui.text(words.machine_total(app.machine)))
   ui.row(height: :fill, () => {
     ui.panel("Processes", width: :fill, padding: (1, 0), () => process_list(edit app))
@@ -85,6 +86,8 @@ fn memory_map(edit app: App) {
       ui.label("{tile.mark}{page.hex(digits)}", style: tile.style)
     })
   })
+
+  if ui.is_pressed(:enter, help: "open") { app.open_page(app.page_cursor) }
 
   legend = Tile.all.map(tile => Run { text: "{tile.mark} {tile.name}  ", style: tile.style })
   ui.styled_text(legend, wraps: false)

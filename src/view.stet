@@ -1,5 +1,5 @@
 // What every screen has in common. Each screen, with its keys, is a part of this module.
-part levels, overview, ruler, tables
+part levels, overview, page, ruler, tables
 
 import extra/term_ui as ui
 import extra/tui { Color, Frame, Run, Style }
@@ -34,6 +34,7 @@ pub fn show(edit app: App) {
   match copy app.screen {
     :overview => overview(edit app)
     :tables(descent) => tables_screen(edit app, descent)
+    :page(page, row) => page_screen(edit app, page, row)
   }
 
   if app.screen is not :overview and ui.is_pressed(:escape, help: "back") { app.go_back() }

@@ -34,13 +34,18 @@ pub fn process_summary(machine: Machine, pid: Pid) -> Text {
     + "{page_amount(machine, machine.freed_by(pid).size)}."
 }
 
+pub fn page_heading(shape: Shape, page: Page) -> Text {
+  "Physical page {page_text(page)}, at "
+    + "{physical_text(shape, page, 0)}-{physical_text(shape, page, shape.page_bytes() - 1)}"
+}
+
 pub fn page_summary(machine: Machine, page: Page) -> Text {
   mappers = machine.mappers(page)
   if mappers.is_empty() { return "Page {page_text(page)} is free: no entry maps it." }
 
   processes = Set.of(mappers.map(place => place.pid)).size
   "Page {page_text(page)} is mapped by {mappers.size.with_noun("entry", "entries")} "
-    + "in {processes.with_noun("process", "processes")}, and counts once in the machine's total."
+    + "in {processes.with_noun("process", "processes")}, and counts once in the total."
 }
 
 // The code counts levels from 0, and students from 1.
