@@ -2,11 +2,20 @@
 import ./descent { Descent }
 import ./machine { Machine, Page, Pid, Place }
 import ./prefix { Radix }
+import ./words
 
 pub type Screen = overview | tables(Descent) | page(page: Page, row: Size)
 
 // The ways to move through the tables without typing.
 pub type Move = down_a_level | up_a_level | previous_entry | next_entry | next_used_entry
+
+// The machine before a change, and where the student stood when they made it.
+pub data Checkpoint {
+  machine: Frozen<Machine>,
+  screen: Screen,
+  trail: List<Screen>,
+  process_row: Size,
+}
 
 pub data App {
   // The state is copied for every key, so the machine is shared and not held directly.
@@ -18,6 +27,7 @@ pub data App {
   page_cursor: Page = 0,
   came_from_map: Bool = false,  // whether the overview was left from a page, and not a process
   radix: Radix = :hex,
+  history: List<Checkpoint> = [],
   notice: Text = "",  // what the last key did, or why it did nothing
 }
 
@@ -112,4 +122,34 @@ pub fn App.move(edit self, move: Move) {
     :next_entry => descent.move_cursor(@machine, 1)
     :next_used_entry => descent.skip_to_used(@machine)
   }
+}
+
+fn App.checkpoint(edit self) {
+  @history.push(Checkpoint {
+    machine: @machine,
+    screen: @screen,
+    trail: @trail,
+    process_row: @process_row,
+  })
+}
+
+// The screens go back too, since the newer ones may not make sense on the older machine.
+pub fn App.undo(edit self) {
+  earlier = @history.pop() else return @notice.add("There's nothing to undo.")
+  @machine = earlier.machine
+  @screen = earlier.screen
+  @trail = earlier.trail
+  @process_row = earlier.process_row
+  @notice = "Undone."
+}
+
+pub fn App.write(edit self, place: Place) {
+  // Only a copy-on-write entry is changed by a write, so nothing else leaves a step to undo.
+  verdict = @machine.verdict(place, :write)
+  if verdict is :must_copy | :last_mapper {
+    @checkpoint()
+    _ = @machine.edit_value(machine => machine.write(place))
+  }
+
+  @notice = words.written(verdict, @machine.mappings[place].page)
 }

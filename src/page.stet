@@ -32,6 +32,7 @@ fn page_screen(edit app: App, page: Page, row: Size) {
       way_up(machine, place)
       verdict_lines(machine, place)
       if ui.is_pressed(:enter, help: "tables") { app.open_tables(place) }
+      if ui.is_pressed(:char('w'), help: "write") { app.write(place) }
     }
   })
 }

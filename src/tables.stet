@@ -13,6 +13,9 @@ fn tables_screen(edit app: App, descent: Descent) {
   })
 
   tables_keys(edit app)
+  if descent.lookup(app.machine) is :page(_) and ui.is_pressed(:char('w'), help: "write") {
+    app.write(descent.place())
+  }
 }
 
 fn address_line(app: App, descent: Descent) {

@@ -38,6 +38,7 @@ pub fn show(edit app: App) {
   }
 
   if app.screen is not :overview and ui.is_pressed(:escape, help: "back") { app.go_back() }
+  if ui.is_pressed(:char('u')) { app.undo() }
   if ui.is_pressed(:char('q'), help: "quit") { ui.quit() }
   if app.notice.is_empty() { ui.key_help() } else { ui.label(app.notice, style: caution) }
 }

@@ -129,3 +129,14 @@ pub table outcome(kind: Outcome) -> Str {
   :copies   => "copies the page"
   :faults   => "faults"
 }
+
+// `page` is what the entry maps after the write.
+pub fn written(verdict: Verdict, page: Page) -> Text {
+  match verdict {
+    :allowed => "Wrote to page {page_text(page)}. The tables are unchanged."
+    :last_mapper => "Wrote to page {page_text(page)}, and the entry is now writable. u undoes it."
+    :must_copy =>
+      "Copied to page {page_text(page)}, which the writer now maps instead. u undoes it."
+    :out_of_memory | :write_forbidden | :all_forbidden => "The write faulted, and changed nothing."
+  }
+}
