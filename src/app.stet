@@ -27,6 +27,7 @@ pub data App {
   page_cursor: Page = 0,
   came_from_map: Bool = false,  // whether the overview was left from a page, and not a process
   radix: Radix = :hex,
+  to_end: Pid? = none,  // the process that the student is being asked about
   history: List<Checkpoint> = [],
   notice: Text = "",  // what the last key did, or why it did nothing
 }
@@ -152,4 +153,11 @@ pub fn App.write(edit self, place: Place) {
   }
 
   @notice = words.written(verdict, @machine.mappings[place].page)
+}
+
+pub fn App.end_process(edit self, pid: Pid) {
+  @to_end = none
+  @checkpoint()
+  freed = @machine.edit_value(machine => machine.end_process(pid))
+  @notice = "Ended pid {pid}, and freed {words.page_amount(@machine, freed.size)}. u undoes it."
 }

@@ -41,6 +41,24 @@ fn overview(edit app: App) {
       ui.text("No process is running, so every page is free.")
     }
   })
+
+  if app.to_end is some(pid) { ending_dialog(edit app, pid) }
+}
+
+fn ending_dialog(edit app: App, pid: Pid) {
+  ui.dialog(
+    "end",
+    "End {words.process_title(app.machine, pid)}?",
+    width: :fixed(60),
+    gap: 1,
+    () => {
+      ui.text(words.would_free(app.machine, pid), style: Tile.own.style)
+      ui.text(words.would_keep(app.machine, pid), style: Tile.shared.style)
+      if ui.is_pressed(:enter, help: "end it") { app.end_process(pid) }
+      if ui.is_pressed(:escape, help: "leave it running") { app.to_end = none }
+      ui.key_help()
+    },
+  )
 }
 
 fn process_list(edit app: App) {
@@ -58,6 +76,7 @@ fn process_list(edit app: App) {
 
   if ui.is_pressed(:enter, help: "tables") { app.open_selected_process() }
   if ui.is_pressed(:right, help: "pages") { ui.focus("pages") }
+  if ui.is_pressed(:char('k'), help: "end") { app.to_end = app.selected_pid() }
   address_keys(edit app)
 }
 

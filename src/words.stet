@@ -140,3 +140,24 @@ pub fn written(verdict: Verdict, page: Page) -> Text {
     :out_of_memory | :write_forbidden | :all_forbidden => "The write faulted, and changed nothing."
   }
 }
+
+const most_pages_listed = 12
+
+fn page_list(machine: Machine, pages: [Page]) -> Text {
+  amount = page_amount(machine, pages.size)
+  if pages.is_empty() { return amount }
+
+  listed = pages.first_items(most_pages_listed).map(page => page_text(page)).join(" ")
+  rest = pages.size - most_pages_listed
+  if rest > 0 { "{amount}: {listed} and {rest} more" } else { "{amount}: {listed}" }
+}
+
+pub fn would_free(machine: Machine, pid: Pid) -> Text {
+  "This frees what nobody else maps,\n{page_list(machine, machine.freed_by(pid))}"
+}
+
+pub fn would_keep(machine: Machine, pid: Pid) -> Text {
+  users = machine.users()
+  kept = machine.pages_of(pid).keys().filter(page => users[page] is :several)
+  "It keeps what another process maps too,\n{page_list(machine, kept.sorted())}"
+}
