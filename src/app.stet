@@ -28,6 +28,7 @@ pub data App {
   came_from_map: Bool = false,  // whether the overview was left from a page, and not a process
   radix: Radix = :hex,
   to_end: Pid? = none,  // the process that the student is being asked about
+  shows_help: Bool = false,
   history: List<Checkpoint> = [],
   notice: Text = "",  // what the last key did, or why it did nothing
 }
@@ -44,6 +45,11 @@ fn App.open(edit self, take screen: Screen) { @trail.push(replace(edit @screen, 
 
 pub fn App.go_back(edit self) {
   if @trail.pop() is some(earlier) { @screen = earlier }
+}
+
+pub fn App.go_to_overview(edit self) {
+  @trail.clear()
+  @screen = :overview
 }
 
 pub fn App.open_tables(edit self, place: Place) { @open(:tables(Descent.new(@machine, place))) }

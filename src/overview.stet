@@ -74,9 +74,9 @@ fn process_list(edit app: App) {
     },
   )
 
-  if ui.is_pressed(:enter, help: "tables") { app.open_selected_process() }
-  if ui.is_pressed(:right, help: "pages") { ui.focus("pages") }
-  if ui.is_pressed(:char('k'), help: "end") { app.to_end = app.selected_pid() }
+  if ui.is_pressed(:enter) { app.open_selected_process() }
+  if ui.is_pressed(:right) { ui.focus("pages") }
+  if ui.is_pressed(:char('k')) { app.to_end = app.selected_pid() }
   address_keys(edit app)
 }
 
@@ -106,7 +106,7 @@ fn memory_map(edit app: App) {
     })
   })
 
-  if ui.is_pressed(:enter, help: "open") { app.open_page(app.page_cursor) }
+  if ui.is_pressed(:enter) { app.open_page(app.page_cursor) }
 
   legend = Tile.all.map(tile => Run { text: "{tile.mark} {tile.name}  ", style: tile.style })
   ui.styled_text(legend, wraps: false)

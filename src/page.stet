@@ -31,8 +31,8 @@ fn page_screen(edit app: App, page: Page, row: Size) {
     if mappers.get(row) is some(place) {
       way_up(machine, place)
       verdict_lines(machine, place)
-      if ui.is_pressed(:enter, help: "tables") { app.open_tables(place) }
-      if ui.is_pressed(:char('w'), help: "write") { app.write(place) }
+      if ui.is_pressed(:enter) { app.open_tables(place) }
+      if ui.is_pressed(:char('w')) { app.write(place) }
     }
   })
 }

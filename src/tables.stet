@@ -13,7 +13,7 @@ fn tables_screen(edit app: App, descent: Descent) {
   })
 
   tables_keys(edit app)
-  if descent.lookup(app.machine) is :page(_) and ui.is_pressed(:char('w'), help: "write") {
+  if descent.lookup(app.machine) is :page(_) and ui.is_pressed(:char('w')) {
     app.write(descent.place())
   }
 }
@@ -45,15 +45,13 @@ fn tables_keys(edit app: App) {
 
   // This also lets an address be typed with its 0x, since the x clears the 0.
   if ui.is_pressed(:char('x')) { app.clear_address() }
-  if ui.is_pressed(:tab, help: if app.radix is :hex { "binary" } else { "hex" }) {
-    app.switch_radix()
-  }
+  if ui.is_pressed(:tab) { app.switch_radix() }
 
   if ui.is_pressed(:up) { app.move(:previous_entry) }
   if ui.is_pressed(:down) { app.move(:next_entry) }
   if ui.is_pressed(:char('n')) { app.move(:next_used_entry) }
-  if ui.is_pressed(:left, help: "up") { app.move(:up_a_level) }
-  if ui.is_pressed(:right) or ui.is_pressed(:enter, help: "down") { app.move(:down_a_level) }
+  if ui.is_pressed(:left) { app.move(:up_a_level) }
+  if ui.is_pressed(:right) or ui.is_pressed(:enter) { app.move(:down_a_level) }
 }
 
 fn address_keys(edit app: App) {

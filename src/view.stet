@@ -1,5 +1,5 @@
 // What every screen has in common. Each screen, with its keys, is a part of this module.
-part levels, overview, page, ruler, tables
+part help, levels, overview, page, ruler, tables
 
 import extra/term_ui as ui
 import extra/tui { Color, Frame, Run, Style }
@@ -37,10 +37,13 @@ pub fn show(edit app: App) {
     :page(page, row) => page_screen(edit app, page, row)
   }
 
-  if app.screen is not :overview and ui.is_pressed(:escape, help: "back") { app.go_back() }
+  if ui.is_pressed(:escape) { app.go_back() }
+  if ui.is_pressed(:char('m')) { app.go_to_overview() }
+  if ui.is_pressed(:char('?')) { app.shows_help = true }
   if ui.is_pressed(:char('u')) { app.undo() }
-  if ui.is_pressed(:char('q'), help: "quit") { ui.quit() }
-  if app.notice.is_empty() { ui.key_help() } else { ui.label(app.notice, style: caution) }
+  if ui.is_pressed(:char('q')) { ui.quit() }
+  if app.notice.is_empty() { key_line(app) } else { ui.label(" {app.notice}", style: caution) }
+  if app.shows_help { help_dialog(edit app) }
 }
 
 fn title_bar(app: App) {

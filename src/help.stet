@@ -1,0 +1,74 @@
+// The line of keys at the bottom of each screen, and the dialog that lists them all.
+part of view
+
+const key_guide: List<(Text, Text)> = [
+  ("0-9 a-f", "type an address, from its first digit"),
+  ("tab", "switch between hex and binary, or processes and pages"),
+  ("backspace", "erase a digit"),
+  ("x", "start the address again"),
+  ("↑ ↓", "move among the entries that are still possible"),
+  ("n", "move to the next entry that's in use"),
+  ("→ enter", "go down a level, and from the last one to the page"),
+  ("←", "go up a level"),
+  ("w", "write to the page"),
+  ("k", "end the selected process"),
+  ("u", "undo a write, or the end of a process"),
+  ("esc", "go back a screen"),
+  ("m", "go back to the whole machine"),
+  ("q", "quit"),
+]
+
+// The keys that are most useful now. They have to fit in 80 columns, beside help and quit.
+fn key_hints(app: App) -> List<(Text, Text)> {
+  match app.screen {
+    :overview if ui.has_focus("pages") => [
+      ("arrows", "move"),
+      ("enter", "open"),
+      ("tab", "processes"),
+    ]
+    :overview => [("↑↓", "move"), ("enter", "tables"), ("k", "end process"), ("tab", "pages")]
+    :tables(descent) if descent.lookup(app.machine) is :page(_) => [
+      ("enter", "who maps it"),
+      ("w", "write"),
+      ("←", "up"),
+      ("x", "clear"),
+      ("esc", "back"),
+    ]
+    :tables(_) => [
+      (if app.radix is :hex { "0-f" } else { "0 1" }, "type"),
+      ("arrows", "choose"),
+      ("tab", if app.radix is :hex { "binary" } else { "hex" }),
+      ("x", "clear"),
+      ("esc", "back"),
+    ]
+    :page(_, _) => [("↑↓", "move"), ("enter", "its tables"), ("w", "write"), ("esc", "back")]
+  }
+}
+
+fn key_line(app: App) {
+  var runs = List<Run>()
+  for (key, action) in key_hints(app) + [("?", "help"), ("q", "quit")] {
+    runs.push(Run { text: " {key}", style: strong })
+    runs.push(Run { text: " {action} ", style: faint })
+  }
+
+  ui.styled_text(runs, wraps: false)
+}
+
+fn help_dialog(edit app: App) {
+  ui.dialog("help", "Keys", width: :fixed(70), gap: 1, () => {
+    ui.column(() => {
+      for (key, action) in key_guide {
+        ui.styled_text([Run { text: key.pad_end(11), style: strong }, Run { text: action }])
+      }
+    })
+
+    ui.text(
+      "In a table, - is an empty entry. A page is r- (read-only), rw (writable), "
+        + "cow (copy-on-write) or -- (no access)."
+    )
+    if ui.is_pressed(:escape, help: "close") or ui.is_pressed(:char('?')) { app.shows_help = false }
+    if ui.is_pressed(:char('q'), help: "quit") { ui.quit() }
+    ui.key_help()
+  })
+}

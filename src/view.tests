@@ -1,0 +1,64 @@
+import ./invent
+import ./screens { after, down, left, right, screen_of, up }
+
+test "every screen's keys fit, down to the last" {
+  keys = each("", "\t", "\r", "\r\t", "05a7", "05a7\r")
+  expect after(keys).ends_with("? help q quit")
+}
+
+test "help opens over any screen, and closes again" {
+  keys = each("", "05", "05a7\r")
+  expect after("{keys}?").contains("start the address again")
+  expect after("{keys}?\x1b") == after(keys)
+}
+
+test "m returns to the machine from anywhere" { expect after("8000\r{down}\r\rm") == after("") }
+
+const all_keys: List<Text> = [
+  "\r",
+  "\r\r\r\r\r",
+  "\t",
+  "\x7f",
+  "\x1b",
+  up,
+  down,
+  left,
+  right,
+  "\x1b[F",
+  "0",
+  "1",
+  "8",
+  "f",
+  "010",
+  "fff",
+  "x",
+  "n",
+  "w",
+  "k\r",
+  "k",
+  "u",
+  "m",
+  "?",
+]
+
+type Extent = Int where 0 <= it <= 130
+
+fn keys_for(choices: [u8]) -> Text {
+  choices.map(choice => all_keys[choice % all_keys.size]).join("")
+}
+
+test "no keys break the screen, at any size" (seed: u8, choices: [u8; 24], size: (Extent, Extent)) {
+  _ = screen_of(App.new(invent.from_seed(seed), ""), keys_for(choices), size)
+}
+
+test "no keys break the screen, for any shape" (shape: Shape, address: u32, choices: [u8; 24]) {
+  var lonely = Machine.new(shape, 1)
+  lonely.add_process(0, "")
+  for number in [Int(address), 0] {
+    place = Place { pid: 0, route: shape.route(number) }
+    if lonely.mappings.has(place) { continue }
+    lonely.map(place, machine.Mapping { page: 0, access: :copy_on_write, label: "" })
+  }
+
+  _ = screen_of(App.new(lonely, ""), keys_for(choices))
+}
