@@ -45,6 +45,20 @@ pub fn Machine.free_page(self) -> Page? {
 pub fn Machine.verdict(self, place: Place, operation: Operation) -> Verdict {
   require @mappings.has(place)
 
+  // Only a write to a copy-on-write page that another entry maps needs a copy.
+  spec mapping = @mappings[place]
+  spec needs_copy = operation is :write
+    and mapping.access is :copy_on_write
+    and any other, theirs in @mappings { other != place and theirs.page == mapping.page }
+  spec is_full = every page in 0..@page_count { @is_mapped(page) }
+  claim (result.outcome is :copies) == (needs_copy and not is_full)
+
+  // Nothing faults without a cause.
+  claim (result.outcome is :faults)
+    == (mapping.access is :no_access
+      or (operation is :write and mapping.access is :read_only)
+      or (needs_copy and is_full))
+
   judge(operation, @mappings[place].access, @is_shared(place), @free_page() is not none)
 }
 

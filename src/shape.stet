@@ -53,3 +53,37 @@ pub fn Shape.physical_address(self, page: Size, address: Size) -> Size {
 pub fn Shape.address_text(self, address: Size) -> Text {
   "0x{address.hex(@address_bits().ceil_div(4))}"
 }
+
+// The bits above a level's index, followed by that index, are all the bits down to its lowest.
+proof fn index_is_next_bits(address: Size, low_bit: Size, bits: IndexBits) {
+  require low_bit <= 46
+
+  claim address >> low_bit
+      == (address >> (low_bit + bits)) * (1 << bits) + (address >> low_bit) % (1 << bits) by {
+    cases bits
+  }
+}
+
+// No bit is ignored: two addresses that choose the same entries and offset are the same address.
+pub proof fn addresses_differ(shape: Shape, a: Size, b: Size) {
+  require a < 1 << shape.address_bits(), b < 1 << shape.address_bits()
+  require every level in 0..shape.depth() { shape.index(a, level) == shape.index(b, level) }
+  require shape.offset(a) == shape.offset(b)
+
+  claim a == b
+
+  agree_down_to(shape, a, b, shape.depth() - 1)
+}
+
+proof fn agree_down_to(shape: Shape, a: Size, b: Size, last: Size) {
+  require last < shape.depth(), a < 1 << shape.address_bits(), b < 1 << shape.address_bits()
+  require every level in 0..shape.depth() { shape.index(a, level) == shape.index(b, level) }
+
+  claim a >> shape.low_bit(last) == b >> shape.low_bit(last)
+
+  if last > 0 { agree_down_to(shape, a, b, last - 1) }
+  prove a >> shape.end_bit(last) == b >> shape.end_bit(last)
+  prove shape.index(a, last) == shape.index(b, last)
+  index_is_next_bits(a, shape.low_bit(last), shape.levels[last])
+  index_is_next_bits(b, shape.low_bit(last), shape.levels[last])
+}

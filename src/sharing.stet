@@ -20,6 +20,7 @@ pub spec fn Machine.is_mapped_by_another(self, page: Int, pid: Pid) -> Bool {
 pub fn Machine.mappers(self, page: Page) -> List<Place> {
   claim every place in result { @mappings.get(place)?.page == page }
   claim every place, mapping in @mappings { mapping.page != page or result.has(place) }
+  claim result.size == @mappings.count((_, mapping) => mapping.page == page)
 
   places = @mappings.filter((_, mapping) => mapping.page == page).keys()
   places.sorted_by(place => (place.pid, place.route[..]))
