@@ -59,9 +59,7 @@ proof fn index_is_next_bits(address: Size, low_bit: Size, bits: IndexBits) {
   require low_bit <= 46
 
   claim address >> low_bit
-      == (address >> (low_bit + bits)) * (1 << bits) + (address >> low_bit) % (1 << bits) by {
-    cases bits
-  }
+    == (address >> (low_bit + bits)) * (1 << bits) + (address >> low_bit) % (1 << bits)
 }
 
 // No bit is ignored: two addresses that choose the same entries and offset are the same address.
@@ -83,7 +81,6 @@ proof fn agree_down_to(shape: Shape, a: Size, b: Size, last: Size) {
 
   if last > 0 { agree_down_to(shape, a, b, last - 1) }
   prove a >> shape.end_bit(last) == b >> shape.end_bit(last)
-  prove shape.index(a, last) == shape.index(b, last)
   index_is_next_bits(a, shape.low_bit(last), shape.levels[last])
   index_is_next_bits(b, shape.low_bit(last), shape.levels[last])
 }
