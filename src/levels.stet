@@ -50,8 +50,7 @@ fn draw_levels(edit frame: Frame, machine: Machine, descent: Descent) {
 
 // The room for a mark, an index, a page, its access and the border.
 fn narrowest_box(machine: Machine) -> Size {
-  index_bits = machine.shape.levels.max() else panic("a shape has levels")
-  index_bits + page_text(machine.page_count - 1).size + 9
+  machine.shape.widest_index() + page_text(machine.page_count - 1).size + 9
 }
 
 // Returns the row of the entry that's chosen, or under the cursor.

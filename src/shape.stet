@@ -18,6 +18,8 @@ pub fn Shape.page_bytes(self) -> Size { 1 << @offset_bits }
 
 pub fn Shape.table_size(self, level: Size) -> Size { 1 << @levels[level] }
 
+pub fn Shape.widest_index(self) -> IndexBits { @levels.max() else panic("a shape has levels") }
+
 // The position of the lowest bit of this level's index, where bit 0 is the address's last.
 pub fn Shape.low_bit(self, level: Size) -> Size { @offset_bits + @levels[level + 1..].sum() }
 

@@ -8,7 +8,12 @@ fn tables_screen(edit app: App, descent: Descent) {
       draw_ruler(edit frame, app.machine.shape, descent.prefix)
     })
 
-    ui.canvas((edit frame) => draw_levels(edit frame, app.machine, descent))
+    // The report stays just below the tables, however tall the screen is.
+    tallest = (1 << app.machine.shape.widest_index()) + 3
+    ui.canvas(
+      height: :at_most(tallest),
+      (edit frame) => draw_levels(edit frame, app.machine, descent),
+    )
     ui.column(height: :fixed(5), () => lookup_report(app.machine, descent))
   })
 
