@@ -15,3 +15,19 @@
    tables alone.
 6. A write does what was explained, and a write to a copy-on-write page never lands on a page that
    another entry maps.
+
+## Other rules
+- Levels are numbered from 1, at the top table.
+- An address is typed from its first digit, so its leading zeros are needed. A pasted one is a
+  whole number in hex, and may leave them out.
+- A hex digit that's shown as `?` has only some of its bits set, and typing replaces it.
+- A process that maps a page twice is still its only user, so ending it frees the page. But a write
+  to either entry, if it's copy-on-write, makes a copy.
+- The last entry to map a copy-on-write page writes without a copy, and becomes writable.
+- A copy goes to the lowest free page. If none is free, the write faults.
+- A fault changes nothing, and doesn't end the process.
+- Undo also returns to the screen where the change was made.
+- Tables that don't fit side by side slide left, so that the lowest one reached stays in view.
+- Every invented machine has four levels of 3 bits, and 64 pages of 4 KiB. It has a shared library,
+  a shared buffer, forked children and at least one free page.
+- A snapshot with a mistake is refused whole, with the line's number and exit code 1.
