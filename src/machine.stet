@@ -58,6 +58,9 @@ pub fn page_text(page: Page) -> Text { "0x{page.hex(2)}" }
 pub fn Place.at_level(self, level: Size) -> Place {
   require level < @route.size
 
+  claim result.pid == @pid and result.route.size == level + 1
+  claim every above in 0..=level { result.route[above] == @route[above] }
+
   Place { pid: @pid, route: @route[..level + 1] }
 }
 
@@ -82,6 +85,12 @@ pub fn Machine.map(edit self, place: Place, take mapping: Mapping) {
 
 // What a table holds at this place. Both the screen and `look_up` read the tables through this.
 pub fn Machine.entry(self, place: Place) -> Entry {
+  claim match result {
+    :page(mapping) => @mappings.get(place) == mapping and not @tables.has(place)
+    :table => @tables.has(place) and not @mappings.has(place)
+    :empty => not @tables.has(place) and not @mappings.has(place)
+  }
+
   if @mappings.get(place) is some(mapping) { return :page(mapping) }
   if @tables.has(place) { :table } else { :empty }
 }
