@@ -58,8 +58,7 @@ pub fn page_text(page: Page) -> Text { "0x{page.hex(2)}" }
 pub fn Place.at_level(self, level: Size) -> Place {
   require level < @route.size
 
-  claim result.pid == @pid and result.route.size == level + 1
-  claim every above in 0..=level { result.route[above] == @route[above] }
+  claim result.pid == @pid and result.route == @route[..level + 1]
 
   Place { pid: @pid, route: @route[..level + 1] }
 }
