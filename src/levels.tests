@@ -1,0 +1,183 @@
+// Reads the drawn tables as a student would, and compares them with the snapshot that was loaded.
+// Addresses are strings of bits here, so that none of the program's own arithmetic is used.
+import ./samples { FewPids }
+import ./screens { down, screen_of }
+import ./snapshot
+
+// A line of a snapshot. `bits` is the virtual address, without its offset.
+data Mapped { pid: Pid, bits: Text, page: Page, access: Access }
+
+fn number_of(bits: Str) -> Int { bits.parse_digits(2) else panic("not binary") }
+
+fn load(shape: Shape, lines: [Mapped]) -> App {
+  var text = "levels {shape.levels.map(bits => "{bits}").join(" ")}\n"
+  text.add("offset {shape.offset_bits}\npages 65536\n")
+  for pid in 1..=3 {
+    text.add("process {pid} p{pid}\n")
+    for line in lines.filter(line => line.pid == pid) {
+      address = number_of(line.bits + "0".repeat(shape.offset_bits))
+      text.add("{address} {line.page} {line.access.word}\n")
+    }
+  }
+
+  App.new(snapshot.parse(text), "")
+}
+
+// These are the marks that the help dialog explains.
+table legend(access: Access) -> Str {
+  :read_only     => "r-"
+  :writable      => "rw"
+  :copy_on_write => "cow"
+  :no_access     => "--"
+}
+
+// What the entry that these bits lead to should say.
+fn content_at(own: [Mapped], bits: Str) -> Text {
+  line = own.first_where(line => line.bits.starts_with(bits)) else return "-"
+  if line.bits == bits { "0x{line.page.hex(2)} {legend(line.access)}" } else { "table" }
+}
+
+// The rows of each table on the screen, by the level in its title, from left to right.
+fn drawn_tables(screen: Str) -> Map<Int, List<Text>> {
+  lines = screen.lines().map(line => line.pad_end(200).char_list())
+  top = lines.find_where(line => line.has('╮')) else panic("no table is drawn")
+  var tables = Map<Int, List<Text>>()
+  for left, corner in lines[top] {
+    if corner != '╭' or lines[top][left + 1] != ' ' { continue }
+    right = left + (lines[top][left..].find('╮') else panic("a table is cut off"))
+    level = lines[top][left + "_ level ".size].to_digit(10) else panic("a table has no title")
+    rows = lines[top + 1..].filter(line => line[left] == '│')
+    tables[level - 1] = rows.map(row => row[left + 1..right].map(char => "{char}").join(""))
+  }
+
+  tables
+}
+
+// `above` is the bits that lead to this table, and `typed` those that have been typed for it.
+fn check_table(rows: [Text], own: [Mapped], width: Int, above: Str, typed: Str) {
+  expect rows.size >= min(1 << width, 8)
+  var indexes = List<Int>()
+  for row in rows {
+    mark = row.char_list()[0]
+    (name, rest) = row[mark.utf8_size()..].trim().cut(' ')
+    content = content_at(own, above + name)
+    expect name.size == width and rest == content
+    indexes.push(number_of(name))
+
+    if not name.starts_with(typed) {
+      expect mark == ' '
+    } else if name == typed {
+      expect mark == if content == "-" { '✗' } else { '▶' }
+    } else {
+      expect mark is '·' | '›'
+    }
+  }
+
+  expect indexes == List.filled_by(rows.size, row => indexes[0] + row)
+  expect rows.count(row => row.char_list()[0] is '▶' | '✗' | '›') == 1
+}
+
+// Checks a screen on which these first bits of an address have been typed.
+fn check_lookup(screen: Str, shape: Shape, own: [Mapped], typed: Str) {
+  // The lookup goes down until it meets an entry that isn't a table, or runs out of bits.
+  var reached = 0, used = shape.levels[0]
+  while used <= typed.size and content_at(own, typed[..used]) == "table" {
+    reached += 1
+    used += shape.levels[reached]
+  }
+
+  // Tables slide out of view only to show the one that's reached.
+  tables = drawn_tables(screen)
+  levels = tables.keys()
+  expect levels == List.filled_by(levels.size, at => levels[0] + at) and levels.has(reached)
+  expect levels[0] == 0 or levels.last() == reached
+  for level, rows in tables {
+    start = shape.levels[..level].sum()
+    width = shape.levels[level]
+    if level > reached {
+      expect rows.join("").trim() == "not reached"
+    } else {
+      check_table(rows, own, width, typed[..start], typed[start..].first_bytes(width))
+    }
+  }
+
+  said = screen.words().list().join(" ")
+  if used > typed.size {
+    expect said.contains(" an entry in the level {reached + 1} table.")
+  } else if own.first_where(line => line.bits == typed[..used]) is some(line) {
+    expect said.contains("→ physical {physical_range(shape, line.page, typed[used..])} It's in")
+    expect said.contains("It's in page 0x{line.page.hex(2)} ({line.access.word}).")
+  } else {
+    expect said.contains("Fault: the lookup stopped at level {reached + 1}.")
+    expect said.contains(" entry {typed[used - shape.levels[reached]..used]}, which is empty")
+  }
+
+  check_ruler(screen, shape, typed)
+}
+
+// A physical address is the page's number, followed by the bits of the offset.
+fn physical_range(shape: Shape, page: Page, offset: Str) -> Text {
+  var ends = "01".bytes.map(fill => {
+    address = number_of(page.to_radix(2, 1) + offset.pad_end(shape.offset_bits, fill))
+    "0x{address.hex(2 + shape.offset_bits / 4)}"
+  })
+
+  ends.dedup()
+  ends.join("-")
+}
+
+fn check_ruler(screen: Str, shape: Shape, typed: Str) {
+  total = shape.levels.sum() + shape.offset_bits
+  var ranges: List<Text> = ["bits"], groups: List<Text> = ["binary"], start = 0
+  for width in shape.levels.map(bits => Int(bits)) + [Int(shape.offset_bits)] {
+    highest = total - 1 - start
+    ranges.push(if width == 1 { "{highest}" } else { "{highest}-{highest + 1 - width}" })
+    groups.push(typed.pad_end(total, '.')[start..start + width].replace(".", "·"))
+    start += width
+  }
+
+  lines = screen.lines().map(line => line.words().list().join(" "))
+  expect lines.has(ranges.join(" ")) and lines.has(groups.join(" "))
+}
+
+test "a lookup that stops at any level of an x86-64 shape shows the entry that failed" {
+  shape = Shape { levels: [9, 9, 9, 9], offset_bits: 12 }
+  own: List<Mapped> = [Mapped { pid: 1, bits: "1".repeat(36), page: 8, access: each(Access.all) }]
+  address = "1".repeat(each(0, 9, 18, 27, 36)).pad_end(48, '0')
+  screen = screen_of(load(shape, own), number_of(address).hex(12))
+  expect drawn_tables(screen).size == 3
+  check_lookup(screen, shape, own, address)
+}
+
+// A mapping whose address differs from the typed one in at most one bit, so that lookups reach
+// every level.
+data Nearby { pid: FewPids, flip: u8?, page: u16, access: Access }
+type Columns = Int where 80 <= it <= 160
+type Rows = Int where 24 <= it <= 50
+
+test "the drawn tables and the answer agree with the snapshot, for any shape and process" (
+  shape: Shape,
+  number: u64,
+  nearby: [Nearby; 8],
+  pid: FewPids,
+  untyped: u8?,
+  size: (Columns, Rows),
+) {
+  index_bits = shape.levels.sum()
+  total = index_bits + shape.offset_bits
+  address = Int(number % (1 << total))
+  var lines = List<Mapped>()
+  for near in nearby {
+    flipped = near.flip.map(flip => 1 << (flip % index_bits)) else 0
+    bits = ((address >> shape.offset_bits) ^ flipped).to_radix(2, index_bits)
+    if lines.any(line => line.pid == near.pid and line.bits == bits) { continue }
+    lines.push(Mapped { pid: near.pid, bits, page: near.page, access: near.access })
+  }
+
+  // Part of an address is typed in binary, and a whole one in hex.
+  typed = address.to_radix(2, total)[..total - (untyped else 0) % (total + 1)]
+  keys = if untyped is none { address.hex(total.ceil_div(4)) } else { "\r\t{typed}" }
+  screen = screen_of(load(shape, lines), down.repeat(pid - 1) + keys, size)
+  expect screen.contains(" in p{pid} (pid {pid})")
+  check_lookup(screen, shape, lines.filter(line => line.pid == pid), typed)
+}
