@@ -1,4 +1,5 @@
-import ./screens { after, down }
+import ./screens { after, after_loading, dialog_text, down, screen_of }
+import ./snapshot
 
 test "a write to a copy-on-write page moves the writer to a copy" {
   expect after("05a7w").contains("0x05a7 → physical 0x07a7 It's in page 0x07 (globals, writable).")
@@ -19,6 +20,22 @@ test "a write that changes nothing leaves nothing to undo" {
   expect after(each("0400wu", "ff00wu")).contains("There's nothing to undo.")
 }
 
+test "a write that needs a copy faults if no page is free" {
+  full = "levels 2 2\noffset 4\npages 1\nprocess 1 a\n0x00 0 copy-on-write\n0x10 0 copy-on-write"
+  keys = each("00", "00\r")
+  expect after_loading(full, keys).contains("A write faults: the shared page has to be copied")
+  expect after_loading(full, "{keys}w").ends_with(" The write faulted, and changed nothing.")
+  expect after_loading(full, "{keys}wu").ends_with(" There's nothing to undo.")
+  expect after_loading(full, "{keys}w ") == after_loading(full, keys)
+}
+
+test "the last mapper's write is a step of its own to undo" {
+  copied = "0500\r{down}w"
+  expect after("{copied}w").contains("1 shell 0x0500 globals writable")
+  expect after("{copied}wu ") == after("{copied} ")
+  expect after("{copied}wuu ") == after("0500\r{down}")
+}
+
 test "undo goes back to where the write was made" {
   expect after("05a7w\x1bu").contains("0x05a7 → physical 0x04a7")
   expect after("05a7w\x1bu\x1b") == after("")
@@ -29,6 +46,29 @@ test "before a process ends, it says what's freed and what's kept" {
   expect after("k").contains("1 page (256 B): 0x06")
   expect after("k").contains("3 pages (768 B): 0x01 0x02 0x04")
   expect after("k\x1b") == after("") and after("k05uk") == after("k")
+}
+
+// What the student is told before the first process ends.
+fn ending_dialog(snapshot_text: Str) -> Text {
+  dialog_text(screen_of(App.new(snapshot.parse(snapshot_text), ""), "k"))
+}
+
+test "a long list of pages names the first 12, and counts the rest" {
+  (count, rest) = each((12, ""), (13, " and 1 more"), (40, " and 28 more"))
+  var own = "levels 3 3\noffset 1\npages 64\nprocess 1 a\n", sharer = "process 2 b\n"
+  for page in reverse 0..count {
+    own.add("{page * 2} {page} writable\n")
+    sharer.add("{page * 2} {page} writable\n")
+  }
+
+  listed = "{count} pages ({count * 2} B): "
+    + "0x00 0x01 0x02 0x03 0x04 0x05 0x06 0x07 0x08 0x09 0x0a 0x0b{rest}"
+  expect ending_dialog(own)
+    == "This frees what nobody else maps, {listed} "
+      + "It keeps what another process maps too, 0 pages (0 B)"
+  expect ending_dialog(own + sharer)
+    == "This frees what nobody else maps, 0 pages (0 B) "
+      + "It keeps what another process maps too, {listed}"
 }
 
 test "a shared page is freed with the last process that maps it" {

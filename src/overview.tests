@@ -1,4 +1,4 @@
-import ./screens { after, down, right }
+import ./screens { after, after_loading, down, right }
 
 test "the total counts each shared page once" {
   expect after("")
@@ -21,4 +21,31 @@ test "the map marks the selected process's pages" {
 test "a page on the map says how many map it" {
   expect after("\t{right}{right}").contains("Page 0x02 is mapped by 3 entries in 3 processes")
   expect after("\t" + right.repeat(7)).contains("Page 0x07 is free")
+}
+
+// Process 1 maps page 0, which it shares, and page 1, which is its own, at two addresses each.
+const mapped_twice = """
+  levels 2 2
+  offset 4
+  pages 4
+  process 1 twice
+    0x00 0 read-only
+    0x10 0 read-only
+    0x20 1 writable
+    0x30 1 writable
+  process 2 once
+    0x00 0 read-only
+  """
+
+test "a process that maps a page twice has one page, and is one process" {
+  screen = after_loading(mapped_twice, "")
+  expect screen.contains("│ 1 twice 2 1 1 │") and screen.contains("│ 2 once 1 1 0 │")
+  expect screen.contains("◆00 ■01 ·02 ·03") and screen.contains("twice (pid 1) maps 2 pages")
+  expect after_loading(mapped_twice, "\t").contains("mapped by 3 entries in 2 processes,")
+  expect after_loading(mapped_twice, "\t{right}").contains("mapped by 2 entries in 1 process,")
+}
+
+test "a total is in the largest unit that's exact" {
+  (pages, size) = each((1, "64 KiB"), (16, "1 MiB"), (17, "1,088 KiB"), (65_536, "4 GiB"))
+  expect after_loading("levels 1 1\noffset 16\npages {pages}", "").contains(" ({size}). The tables")
 }

@@ -11,10 +11,6 @@ pub const left = "\x1b[D"
 
 const fork_example: [u8] = embed "../examples/fork.txt"
 
-pub fn fork_app() -> App {
-  App.new(snapshot.parse(fork_example.utf8_lossy()), "fork.txt")
-}
-
 pub fn screen_of(take app: App, keys: Str, size: (Int, Int) = (80, 24)) -> Text {
   var current = app, session = ui.Session.new(size)
   session.send_keys(keys, uses_alt: false)
@@ -22,4 +18,21 @@ pub fn screen_of(take app: App, keys: Str, size: (Int, Int) = (80, 24)) -> Text 
 }
 
 // The text on the screen after these keys, with one space between words, however they were wrapped.
-pub fn after(keys: Str) -> Text { screen_of(fork_app(), keys).words().list().join(" ") }
+pub fn after(keys: Str) -> Text { after_loading(fork_example.utf8_lossy(), keys) }
+
+pub fn after_loading(text: Str, keys: Str) -> Text {
+  screen_of(App.new(snapshot.parse(text), "snapshot"), keys).words().list().join(" ")
+}
+
+// The words in the dialog that asks about ending a process, without its keys or what's behind it.
+pub fn dialog_text(screen: Str) -> Text {
+  lines = screen.lines()
+  top = lines.find_where(line => line.contains("╭ End ")) else panic("no dialog is open")
+  keys = lines.find_where(line => line.contains("enter end it")) else panic("the dialog is cut off")
+  first = lines[top].cut_text("╭ End ").0.char_count() + 1
+  inside = lines[top + 1..keys].map(line => {
+    line.char_list()[first..].map(char => "{char}").join("").cut_text("│").0 + " "
+  })
+
+  inside.join("").words().list().join(" ")
+}
