@@ -1,0 +1,194 @@
+// A student writes, ends processes and undoes, by keys. After each step, the overview and every
+// physical page's screen have to agree with a plain list of mappings.
+import extra/term_ui as ui
+import ./app { App }
+import ./samples { Row, build }
+import ./screens { dialog_text, down, right }
+import ./view
+
+const home = "\x1b[H"
+const all_pages = [0, 1, 2, 3]
+
+data Model { pids: List<Int>, rows: List<Row> }
+
+fn Model.mappers(self, page: Int) -> List<Row> {
+  @rows.filter(row => row.page == page).sorted_by(row => (row.pid, row.number))
+}
+
+fn Model.free_pages(self) -> List<Int> { all_pages.filter(page => @mappers(page).is_empty()) }
+
+// The pages that only this process maps, and those that it shares.
+fn Model.pages(self, pid: Int) -> (List<Int>, List<Int>) {
+  mapped = all_pages.filter(page => @mappers(page).any(row => row.pid == pid))
+  own = mapped.filter(page => @mappers(page).all(row => row.pid == pid))
+  (own, mapped.filter(page => not own.has(page)))
+}
+
+// What a write would do, and why.
+fn Model.forecast(self, row: Row) -> Str {
+  match row.access {
+    :no_access => "faults: the entry allows no access at all."
+    :read_only => "faults: the entry is read-only."
+    :writable => "succeeds: the entry allows it."
+    :copy_on_write if @mappers(row.page).size == 1 =>
+      "succeeds: no other entry maps the page, so there's no need for a copy."
+    :copy_on_write if @free_pages().is_empty() =>
+      "faults: the shared page has to be copied, and no page is free."
+    :copy_on_write => "copies the page: another entry maps it, so the writer gets its own."
+  }
+}
+
+// Returns what the student is told afterward.
+fn Model.write(edit self, at: Size) -> Text {
+  row = @rows[at]
+  if @forecast(row).starts_with("faults") { return "The write faulted, and changed nothing." }
+  if row.access is :writable {
+    return "Wrote to page 0x0{row.page}. The tables are unchanged."
+  }
+
+  is_alone = @mappers(row.page).size == 1
+  page = if is_alone { row.page } else { @free_pages()[0] }
+  @rows[at] = Row { ..row, page, access: :writable }
+  if is_alone {
+    "Wrote to page 0x0{page}, and the entry is now writable. u undoes it."
+  } else {
+    "Copied to page 0x0{page}, which the writer now maps instead. u undoes it."
+  }
+}
+
+fn amount(pages: Int) -> Text { "{pages.with_noun("page", "pages")} ({pages * 16} B)" }
+
+fn listed(pages: [Int]) -> Text {
+  amount(pages.size)
+    + if pages.is_empty() { "" } else { ":" + pages.map(page => " 0x0{page}").join("") }
+}
+
+type Student { app: App, session: ui.Session }
+
+// Returns the screen after these keys.
+fn Student.press(edit self, keys: Str) -> Text {
+  @session.send_keys(keys, uses_alt: false)
+  @session.render((edit provider) => with ui.View = edit provider { view.show(edit @app) }).text()
+}
+
+// Goes to a row of one of the overview's two lists.
+fn Student.select(edit self, list: Str, row: Size) -> Text {
+  _ = @press("m")
+  if @session.focused_name() != list { _ = @press("\t") }
+  @press(home + (if list == "pages" { right } else { down }).repeat(row))
+}
+
+fn one_line(screen: Str) -> Text { screen.words().list().join(" ") }
+
+// The rows of the list at the left of the screen, below its titles.
+fn list_rows(screen: Str) -> List<Text> {
+  boxed = screen.lines().filter(line => line.starts_with("│"))
+  rows = boxed[1..].map(line => one_line(line.trim_prefix("│").cut_text("│").0))
+  rows.filter(row => not row.is_empty())
+}
+
+fn check_overview(edit student: Student, model: Model, row: Size) {
+  screen = student.select("processes", row)
+  expect screen.contains("In use: {amount(4 - model.free_pages().size)} of 4 pages (64 B).")
+  expect screen.contains("The tables hold {model.rows.size} mapping")
+  expect list_rows(screen) == model.pids.map(pid => {
+    (own, shared) = model.pages(pid)
+    "{pid} p{pid} {own.size + shared.size} {shared.size} {own.size}"
+  })
+
+  pid = model.pids.get(row) else return
+  (own, shared) = model.pages(pid)
+  expect one_line(screen).contains(
+    "p{pid} (pid {pid}) maps {amount(own.size + shared.size)}. "
+      + "Ending it would free only what nobody else maps: {amount(own.size)}."
+  )
+
+  for page in all_pages {
+    unmapped = if model.free_pages().has(page) { "·" } else { "□" }
+    mark = if own.has(page) { "■" } else if shared.has(page) { "◆" } else { unmapped }
+    expect screen.contains("{mark}0{page}")
+  }
+}
+
+fn check_page(edit student: Student, model: Model, page: Int) {
+  _ = student.select("pages", page)
+  screen = student.press("\r")
+  mappers = model.mappers(page)
+  expect list_rows(screen) == mappers.map(row => {
+    read = if row.access is :no_access { "faults" } else { "succeeds" }
+    write = model.forecast(row).cut(' ').0.trim_suffix(":")
+    "{row.pid} p{row.pid} 0x{row.number}0 {row.access.word} {read} {write}"
+  })
+
+  entries = mappers.size.with_noun("entry", "entries")
+  processes = model.pids.count(pid => mappers.any(row => row.pid == pid))
+  summary = "mapped by {entries} in {processes.with_noun("process", "processes")},"
+  expect screen.contains("Page 0x0{page} is {if mappers.is_empty() { "free" } else { summary }}")
+}
+
+// Goes to a screen where `w` writes through this entry.
+fn Student.go_to(edit self, model: Model, row: Row, way: Way) -> Text {
+  if way is :by_address {
+    _ = @select("processes", model.pids.find(row.pid) else panic("it's running"))
+    return @press("{row.number}0")
+  }
+
+  _ = @select("pages", row.page)
+  @press("\r" + down.repeat(model.mappers(row.page).find(row) else panic("it's a mapper")))
+}
+
+type Way = by_address | by_page
+type Step = write(u8, Way) | end(u8) | undo
+type Rows = List<Row> where it.size <= 12
+
+test "the screens agree with a plain list through writes, endings and undos" (
+  rows: Rows,
+  steps: [Step; 6],
+) {
+  set_time_limit(120s)
+  (built, kept) = build(rows)
+  var student = Student { app: App.new(built, ""), session: ui.Session.new((80, 24)) }
+  var model = Model { pids: [1, 2, 3], rows: kept }
+
+  // The model before each change, and the screen that the change was made on.
+  var past = List<(Model, Text)>()
+  for number, step in steps {
+    before = model
+    match step {
+      :write(pick, way) if not model.rows.is_empty() => {
+        at = pick % model.rows.size
+        screen = student.go_to(model, model.rows[at], way)
+        expect screen.contains("A write {model.forecast(model.rows[at])}")
+        notice = model.write(at)
+        expect student.press("w").lines().last() == " {notice}"
+        if model != before { past.push((before, screen)) }
+      }
+      :end(pick) if not model.pids.is_empty() => {
+        row = pick % model.pids.size
+        screen = student.select("processes", row)
+        pid = model.pids.remove(row)
+        model.rows.retain(mapping => mapping.pid != pid)
+        (own, shared) = before.pages(pid)
+        expect dialog_text(student.press("k"))
+          == "This frees what nobody else maps, {listed(own)} "
+            + "It keeps what another process maps too, {listed(shared)}"
+        expect student.press("\r").contains("Ended pid {pid}, and freed {amount(own.size)}.")
+        past.push((before, screen))
+      }
+      :write(_, _) | :end(_) => {}
+      :undo => if past.pop() is some((earlier, screen)) {
+        model = earlier
+        expect student.press("u").lines().last() == " Undone."
+
+        // Undo brings back the screen and its selected row, but not which list has the focus.
+        expect student.press(if student.session.focused_name() == "pages" { "\t" } else { " " })
+          == screen
+      } else {
+        expect student.press("u").lines().last() == " There's nothing to undo."
+      }
+    }
+
+    check_overview(edit student, model, number % max(model.pids.size, 1))
+    for page in all_pages { check_page(edit student, model, page) }
+  }
+}
