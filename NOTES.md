@@ -5,6 +5,9 @@
   totals count only the pages that processes map.
 - Should a write or the end of a process really happen, or only be explained? Here both are
   explained first, and can then be carried out and undone. A snapshot's file is never changed.
+- May one page be writable in one entry and copy-on-write in another? Real systems allow it, when
+  one file is mapped both shared and privately. Here the snapshot is refused at the second such
+  line, since the copy-on-write entry's owner would see the other's writes.
 
 ## Rules that must always hold
 1. An address translates to the page that the tables on the screen lead to, and to no other.
@@ -14,7 +17,7 @@
 5. Ending a process frees exactly the pages that nobody else maps, and leaves everyone else's
    tables alone.
 6. A write does what was explained, and a write to a copy-on-write page never lands on a page that
-   another entry maps.
+   another entry maps. So no page is writable in one entry and copy-on-write in another.
 
 ## Other rules
 - Levels are numbered from 1, at the top table.

@@ -48,7 +48,8 @@ everyone who shares that page. It's a full-screen terminal program, made for 80 
 
 The first three lines come in that order. An address is the start of a virtual page, and the tables
 on the way to it are made for you. The access is `read-only`, `writable`, `copy-on-write` or
-`no-access`. Numbers are decimal, or hex after `0x`.
+`no-access`. Numbers are decimal, or hex after `0x`. A physical page can't be `writable` in one
+entry and `copy-on-write` in another, since the writes would show in what should be a private copy.
 
 ## What's proved
 

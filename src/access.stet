@@ -90,5 +90,6 @@ pub fn Machine.write(edit self, place: Place) -> Verdict {
   }
 
   @mappings[place] = Mapping { ..@mappings[place], page, access: :writable }
+  @accesses = accesses_of(@mappings)
   verdict
 }

@@ -1,6 +1,6 @@
 // Reads the drawn tables as a student would, and compares them with the snapshot that was loaded.
 // Addresses are strings of bits here, so that none of the program's own arithmetic is used.
-import ./samples { FewPids }
+import ./samples { FewPids, are_mixed }
 import ./screens { down, screen_of }
 import ./snapshot
 
@@ -171,6 +171,10 @@ test "the drawn tables and the answer agree with the snapshot, for any shape and
     flipped = near.flip.map(flip => 1 << (flip % index_bits)) else 0
     bits = ((address >> shape.offset_bits) ^ flipped).to_radix(2, index_bits)
     if lines.any(line => line.pid == near.pid and line.bits == bits) { continue }
+    if lines.any(line => line.page == near.page and are_mixed(line.access, near.access)) {
+      continue
+    }
+
     lines.push(Mapped { pid: near.pid, bits, page: near.page, access: near.access })
   }
 

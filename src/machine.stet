@@ -30,6 +30,7 @@ pub table Refusal | message: Str {
   no_process      | "there's no such process"
   no_page         | "the machine has no such physical page"
   already_mapped  | "the process maps that address already"
+  mixed_writes    | "a physical page can't be both writable and copy-on-write"
 }
 
 // Tables are mostly empty, so only the entries in use are stored, each under its place. `tables`
@@ -40,6 +41,8 @@ pub type Machine {
   pub readonly names: Map<Pid, Text> = Map(),
   pub readonly tables: Set<Place> = Set(),
   pub readonly mappings: Map<Place, Mapping> = Map(),
+  // Each way that each page is mapped, so that `map` needn't search the mappings.
+  accesses: Set<(Page, Access)> = Set(),
 }
   // Only the last level maps pages, and only pages that exist, for processes that exist.
   claim every place, mapping in @mappings {
@@ -50,6 +53,38 @@ pub type Machine {
   claim every place, _ in @mappings {
     every level in 0..place.route.size - 1 { @tables.has(place.at_level(level)) }
   }
+  // No entry can write in place to a page that another holds as copy-on-write.
+  claim every _, writer in @mappings {
+    every _, holder in @mappings { not overwrites(writer, holder) }
+  }
+  claim lists_accesses(@accesses, @mappings)
+
+// Whether a write through one entry would change what another holds as its private copy.
+pub spec fn overwrites(writer: Mapping, holder: Mapping) -> Bool {
+  writer.page == holder.page and writer.access is :writable and holder.access is :copy_on_write
+}
+
+spec fn lists_accesses(accesses: Set<(Page, Access)>, mappings: Map<Place, Mapping>) -> Bool {
+  (every _, mapping in mappings { accesses.has((mapping.page, mapping.access)) })
+    and every pair in accesses {
+      any _, mapping in mappings { mapping.page == pair.0 and mapping.access == pair.1 }
+    }
+}
+
+fn accesses_of(mappings: Map<Place, Mapping>) -> Set<(Page, Access)> {
+  claim lists_accesses(result, mappings)
+
+  var accesses = Set<(Page, Access)>()
+  for _, mapping in mappings { accesses.add((mapping.page, mapping.access)) }
+  accesses
+}
+
+// The access that may not share a page with this one.
+table rival(access: Access) -> Access? {
+  :writable                => :copy_on_write
+  :copy_on_write           => :writable
+  :read_only or :no_access => none
+}
 
 // Pages are shown in hex, so that they can be recognized in a physical address.
 pub fn page_text(page: Page) -> Text { "0x{page.hex(2)}" }
@@ -77,8 +112,12 @@ pub fn Machine.map(edit self, place: Place, take mapping: Mapping) {
   if not @names.has(place.pid) { fail Refusal.no_process }
   if mapping.page >= @page_count { fail Refusal.no_page }
   if @mappings.has(place) { fail Refusal.already_mapped }
+  if rival(mapping.access) is some(access) and @accesses.has((mapping.page, access)) {
+    fail Refusal.mixed_writes
+  }
 
   for level in 0..place.route.size - 1 { @tables.add(place.at_level(level)) }
+  @accesses.add((mapping.page, mapping.access))
   @mappings[place] = mapping
 }
 

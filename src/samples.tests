@@ -25,13 +25,23 @@ pub fn place_of(pid: Pid, number: Size) -> Place {
   at(pid, [number / 4, number / 2 % 2, number % 2])
 }
 
+// Whether one page would be both writable and copy-on-write, which a machine refuses.
+pub fn are_mixed(a: Access, b: Access) -> Bool {
+  (a, b) is (:writable, :copy_on_write) | (:copy_on_write, :writable)
+}
+
 // Returns the machine, and the plain list of what it maps.
 pub fn build(rows: [Row]) -> (Machine, List<Row>) {
   var machine = three_processes(), kept = List<Row>()
   for row in rows {
     if kept.any(other => other.pid == row.pid and other.number == row.number) { continue }
-    machine.map(place_of(row.pid, row.number), to(row.page, row.access))
-    kept.push(row)
+    place = place_of(row.pid, row.number)
+    if kept.any(other => other.page == row.page and are_mixed(other.access, row.access)) {
+      expect machine.map(place, to(row.page, row.access)) fails :mixed_writes
+    } else {
+      machine.map(place, to(row.page, row.access))
+      kept.push(row)
+    }
   }
 
   (machine, kept)

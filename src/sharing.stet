@@ -108,6 +108,7 @@ pub fn Machine.end_process(edit self, pid: Pid) -> List<Page> {
 
   freed = @freed_by(pid)
   @mappings.retain((place, _) => place.pid != pid)
+  @accesses = accesses_of(@mappings)
   @tables.retain(place => place.pid != pid)
   @names.retain((other, _) => other != pid)
   freed

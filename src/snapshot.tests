@@ -45,6 +45,14 @@ test "a wrong line is refused, with its number and the reason" {
   expect complaint("{header}process 1 a\n0 0 writable\n{line}") == "6: {reason}"
 }
 
+test "a page can't be writable in one entry and copy-on-write in another" {
+  (first, second) = each(("writable", "copy-on-write"), ("copy-on-write", "writable"))
+  owner = each("", "process 2 b")
+  expect complaint("{header}process 1 a\n0 3 {first}\n0x10 3 read-only\n{owner}\n0x20 3 {second}")
+    == "8: a physical page can't be both writable and copy-on-write"
+  expect complaint("{header}process 1 a\n0 3 {first}\n{owner}\n0x20 4 {second}") == "accepted"
+}
+
 test "a machine reads back as it was written" (rows: List<Row>) {
   (machine, _) = build(rows)
   expect parse(format(machine)) == machine
