@@ -34,7 +34,10 @@ pub fn Machine.is_shared(self, place: Place) -> Bool {
 
 // The lowest physical page that nobody maps.
 pub fn Machine.free_page(self) -> Page? {
-  claim if result is some(page) { page < @page_count and not @is_mapped(page) }
+  claim if result is some(page) {
+    page < @page_count and not @is_mapped(page) and every lower in 0..page { @is_mapped(lower) }
+  }
+
   claim if result is none {
     every page in 0..@page_count { @is_mapped(page) }
   }
@@ -78,7 +81,11 @@ pub fn Machine.write(edit self, place: Place) -> Verdict {
     every other, mapping in @mappings { other == place or mapping.page != @mappings[place].page }
   }
 
+  claim if result.outcome is :copies { @mappings[place].page == (old self).free_page() }
+
   claim every other: Place { other == place or @entry(other) == (old self).entry(other) }
+  claim @mappings[place].label == (old @mappings)[place].label
+  claim identical(@names, old @names) and @shape == old @shape and @page_count == old @page_count
 
   verdict = @verdict(place, :write)
   if verdict.outcome is :faults { return verdict }

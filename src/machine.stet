@@ -46,7 +46,7 @@ pub type Machine {
 }
   // Only the last level maps pages, and only pages that exist, for processes that exist.
   claim every place, mapping in @mappings {
-    place.route.size == @shape.depth() and mapping.page < @page_count and @names.has(place.pid)
+    @shape.is_whole_route(place.route) and mapping.page < @page_count and @names.has(place.pid)
   }
   claim every place in @tables { place.route.size < @shape.depth() }
   // Every mapping can be reached from its process's top table.
@@ -98,16 +98,54 @@ pub fn Place.at_level(self, level: Size) -> Place {
   Place { pid: @pid, route: @route[..level + 1] }
 }
 
-pub fn Machine.new(shape: Shape, page_count: PageCount) -> Machine { Machine { shape, page_count } }
+// Whether a lookup of `target` passes through this place before it gets there.
+pub spec fn Place.is_above(self, target: Place) -> Bool {
+  0 < @route.size < target.route.size and self == target.at_level(@route.size - 1)
+}
+
+pub fn Machine.new(shape: Shape, page_count: PageCount) -> Machine {
+  claim result.shape == shape and result.page_count == page_count
+  claim result.names.is_empty() and result.tables.is_empty() and result.mappings.is_empty()
+
+  Machine { shape, page_count }
+}
 
 pub fn Machine.add_process(edit self, pid: Pid, name: Str) {
+  claim fails == (old @names).has(pid)
+  claim if fails { identical(self, old self) } else { @names.get(pid) == name }
+  claim every other: Pid { other == pid or @names.get(other) == (old @names).get(other) }
+  claim identical(self, Machine { ..old self, names: @names })
+
   if @names.has(pid) { fail Refusal.pid_taken }
   @names[pid] = name
 }
 
 // Maps a page, and makes any tables that are missing on the way to it.
 pub fn Machine.map(edit self, place: Place, take mapping: Mapping) {
-  require place.route.size == @shape.depth()
+  require @shape.is_whole_route(place.route)
+
+  // It's refused only for a cause, and then nothing changes.
+  claim fails
+    == (not (old @names).has(place.pid)
+      or mapping.page >= @page_count
+      or (old @mappings).has(place)
+      or any _, other in old @mappings { overwrites(mapping, other) or overwrites(other, mapping) })
+  claim if fails { identical(self, old self) }
+
+  // It stores the mapping, and changes only the entries that lead there.
+  claim if succeeds {
+    @entry(place) == :page(mapping) and @look_up(place) == :page(mapping)
+  }
+
+  claim if succeeds {
+    every other: Place {
+      other == place
+        or @entry(other)
+          == if other.is_above(place) { Entry.table } else { (old self).entry(other) }
+    }
+  }
+
+  claim identical(@names, old @names) and @shape == old @shape and @page_count == old @page_count
 
   if not @names.has(place.pid) { fail Refusal.no_process }
   if mapping.page >= @page_count { fail Refusal.no_page }
@@ -116,7 +154,15 @@ pub fn Machine.map(edit self, place: Place, take mapping: Mapping) {
     fail Refusal.mixed_writes
   }
 
-  for level in 0..place.route.size - 1 { @tables.add(place.at_level(level)) }
+  for level in 0..place.route.size - 1 {
+    invariant every other: Place {
+      @tables.has(other)
+        == ((old @tables).has(other) or (other.is_above(place) and other.route.size <= level))
+    }
+
+    @tables.add(place.at_level(level))
+  }
+
   @accesses.add((mapping.page, mapping.access))
   @mappings[place] = mapping
 }

@@ -18,6 +18,11 @@ pub fn Shape.page_bytes(self) -> Size { 1 << @offset_bits }
 
 pub fn Shape.table_size(self, level: Size) -> Size { 1 << @levels[level] }
 
+// Whether the route chooses an entry that exists, in every level's table.
+pub fn Shape.is_whole_route(self, route: [Size]) -> Bool {
+  route.size == @depth() and every level in 0..route.size { route[level] < @table_size(level) }
+}
+
 pub fn Shape.widest_index(self) -> IndexBits { @levels.max() else panic("a shape has levels") }
 
 // The position of the lowest bit of this level's index, where bit 0 is the address's last.

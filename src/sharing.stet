@@ -71,6 +71,9 @@ pub fn Machine.freed_by(self, pid: Pid) -> List<Page> {
     result.has(page) == (@is_mapped_by(page, pid) and not @is_mapped_by_another(page, pid))
   }
 
+  // None is listed twice, so the list's size is the amount that's freed.
+  claim every at in 1..result.size { result[at - 1] < result[at] }
+
   var freed = List<Page>()
   for page, users in @users() {
     if users == :only(pid) { freed.push(page) }
@@ -106,10 +109,15 @@ pub fn Machine.end_process(edit self, pid: Pid) -> List<Page> {
     @entry(place) == if place.pid == pid { Entry.empty } else { (old self).entry(place) }
   }
 
+  claim every other: Pid { other == pid or @names.get(other) == (old @names).get(other) }
+  claim @shape == old @shape and @page_count == old @page_count
+
   freed = @freed_by(pid)
   @mappings.retain((place, _) => place.pid != pid)
   @accesses = accesses_of(@mappings)
   @tables.retain(place => place.pid != pid)
   @names.retain((other, _) => other != pid)
+  prove every place, _ in @mappings { place.pid != pid and (old @mappings).has(place) }
+  prove every place in old @tables { place.pid == pid or @tables.has(place) }
   freed
 }
