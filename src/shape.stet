@@ -1,5 +1,8 @@
 // How a machine divides a virtual address: an index for each level of tables, and then an offset
 // into the page. Level 0 is the top table, which the highest bits index.
+part shape_proofs
+
+import ./bit_facts { field_is_added, higher_bits_agree }
 
 // These limits cover the textbook machines, from 32-bit x86 (10 + 10 + 12) to x86-64 (four levels
 // of 9, and 12), and keep every level on the screen at once.
@@ -31,63 +34,80 @@ pub fn Shape.low_bit(self, level: Size) -> Size { @offset_bits + @levels[level +
 // The position just above the highest bit of this level's index.
 pub fn Shape.end_bit(self, level: Size) -> Size { @low_bit(level) + @levels[level] }
 
-pub fn Shape.address_bits(self) -> Size { @end_bit(0) }
+pub fn Shape.address_bits(self) -> Size {
+  claim result == @levels.sum() + @offset_bits
+
+  @end_bit(0)
+}
+
+// The number that a route's indexes spell when their bits are written in a row, top level first.
+pub spec fn Shape.spelled(self, route: [Size]) -> Int {
+  level = route.size - 1
+  if level < 0 or level >= @levels.size { return 0 }
+  @spelled(route[..level]) * (1 << @levels[level]) + route[level]
+}
 
 pub fn Shape.index(self, address: Size, level: Size) -> Size {
   (address >> @low_bit(level)) % @table_size(level)
 }
 
-pub fn Shape.offset(self, address: Size) -> Size { address % @page_bytes() }
+pub fn Shape.offset(self, address: Size) -> Size {
+  claim result == address % (1 << @offset_bits)
+
+  address % @page_bytes()
+}
 
 pub fn Shape.route(self, address: Size) -> Route {
-  claim result.size == @depth()
+  claim @is_whole_route(result) and every level, index in result { index == @index(address, level) }
 
-  List.filled_by(@depth(), level => @index(address, level))
+  // The indexes, followed by the offset, are the address's bits.
+  claim if address < 1 << @address_bits() {
+    @spelled(result) * (1 << @offset_bits) + @offset(address) == address
+  }
+
+  route = List.filled_by(@depth(), level => @index(address, level))
+  prove if address < 1 << @address_bits() { @spelled(route) == address >> @offset_bits } by {
+    indexes_spell(self, address, route)
+  }
+
+  route
 }
 
 // The lowest address that takes this route.
 pub fn Shape.address(self, route: [Size]) -> Size {
+  claim if @is_whole_route(route) {
+    result < 1 << @address_bits()
+      and @offset(result) == 0
+      and every level, index in route { @index(result, level) == index }
+  }
+
   var address = 0
-  for level, index in route { address += index << @low_bit(level) }
+  for level, index in route {
+    invariant if @is_whole_route(route) {
+      0 <= address < 1 << @address_bits()
+        and address % (1 << (@offset_bits + @levels[level..].sum())) == 0
+        and every above in 0..level { @index(address, above) == route[above] }
+    }
+
+    prove if @is_whole_route(route) { @takes_entry(address, level, index) } by {
+      entry_is_added(self, address, level, index)
+    }
+
+    address += index << @low_bit(level)
+  }
+
   address
 }
 
 pub fn Shape.physical_address(self, page: Size, address: Size) -> Size {
+  // It's the page's start plus the offset, so it never leaves that page.
+  claim result == page * (1 << @offset_bits) + address % (1 << @offset_bits)
+  claim result >> @offset_bits == page
+
   page * @page_bytes() + @offset(address)
 }
 
 // A virtual address as it's shown and typed, with all of its digits.
 pub fn Shape.address_text(self, address: Size) -> Text {
   "0x{address.hex(@address_bits().ceil_div(4))}"
-}
-
-// The bits above a level's index, followed by that index, are all the bits down to its lowest.
-proof fn index_is_next_bits(address: Size, low_bit: Size, bits: IndexBits) {
-  require low_bit <= 46
-
-  claim address >> low_bit
-    == (address >> (low_bit + bits)) * (1 << bits) + (address >> low_bit) % (1 << bits)
-}
-
-// No bit is ignored: two addresses that choose the same entries and offset are the same address.
-pub proof fn addresses_differ(shape: Shape, a: Size, b: Size) {
-  require a < 1 << shape.address_bits(), b < 1 << shape.address_bits()
-  require every level in 0..shape.depth() { shape.index(a, level) == shape.index(b, level) }
-  require shape.offset(a) == shape.offset(b)
-
-  claim a == b
-
-  agree_down_to(shape, a, b, shape.depth() - 1)
-}
-
-proof fn agree_down_to(shape: Shape, a: Size, b: Size, last: Size) {
-  require last < shape.depth(), a < 1 << shape.address_bits(), b < 1 << shape.address_bits()
-  require every level in 0..shape.depth() { shape.index(a, level) == shape.index(b, level) }
-
-  claim a >> shape.low_bit(last) == b >> shape.low_bit(last)
-
-  if last > 0 { agree_down_to(shape, a, b, last - 1) }
-  prove a >> shape.end_bit(last) == b >> shape.end_bit(last)
-  index_is_next_bits(a, shape.low_bit(last), shape.levels[last])
-  index_is_next_bits(b, shape.low_bit(last), shape.levels[last])
 }
