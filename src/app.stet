@@ -109,11 +109,8 @@ pub fn App.paste_address(edit self, text: Str) {
   digits = text.trim().lower_ascii()
   if digits.trim_prefix("0x").parse_digits(16) is some(address) and address < 1 << bits {
     if @screen is :overview { @open_selected_process() }
-    @clear_address()
     :tables(descent) = edit @screen else return
-    for bit in reverse 0..bits {
-      _ = descent.type_digit(@machine, :binary, (address >> bit) % 2)
-    }
+    descent = Descent.of_address(@machine, descent.pid, :hex, address)
   } else {
     @notice = "That isn't a {bits}-bit address in hex."
   }

@@ -1,4 +1,5 @@
 // A trip down one process's tables, by typing an address or by choosing entries.
+import ./bit_facts { digit_continues }
 import ./machine { Lookup, Machine, Pid, Place }
 import ./prefix { Prefix, Radix }
 
@@ -17,10 +18,43 @@ pub fn Descent.new(machine: Machine, place: Place) -> Descent {
   descent
 }
 
+// Types a whole address, a digit at a time, as a student would.
+pub fn Descent.of_address(machine: Machine, pid: Pid, radix: Radix, address: Size) -> Descent {
+  require address < 1 << machine.shape.address_bits()
+
+  // The digits give that address, and its route through this process's tables.
+  claim result.prefix.is_complete() and result.prefix.lowest == address
+  claim result.pid == pid and result.prefix.route().size == machine.shape.depth()
+  claim every level, index in result.prefix.route() { index == machine.shape.index(address, level) }
+
+  bits = machine.shape.address_bits()
+  var descent = Descent { pid, prefix: Prefix.empty(machine.shape), cursor: 0 }
+  for position in reverse 0..bits.ceil_div(radix.digit_bits) {
+    invariant descent.pid == pid and descent.prefix.shape == machine.shape
+    invariant descent.prefix.open_bits == min(position * radix.digit_bits, bits)
+    invariant descent.prefix.begins(address)
+
+    low_bit = position * radix.digit_bits
+    digit = (address >> low_bit) % (1 << radix.digit_bits)
+    spec typed = descent.prefix
+    prove (typed.open_bits - 1) / radix.digit_bits * radix.digit_bits == low_bit by { cases radix }
+    proof digit_continues(typed.lowest, address, typed.open_bits, low_bit, radix.digit_bits)
+    _ = descent.type_digit(machine, radix, digit)
+  }
+
+  prove descent.prefix.open_bits == 0 and descent.prefix.lowest == address
+  prove machine.shape.low_bit(machine.shape.depth() - 1) >= 0
+  descent
+}
+
 // The entries that have been chosen so far.
 pub fn Descent.place(self) -> Place { Place { pid: @pid, route: @prefix.route() } }
 
-pub fn Descent.lookup(self, machine: Machine) -> Lookup { machine.look_up(@place()) }
+pub fn Descent.lookup(self, machine: Machine) -> Lookup {
+  claim result == machine.look_up(Place { pid: @pid, route: @prefix.route() })
+
+  machine.look_up(@place())
+}
 
 // The level of the lowest table that the lookup has reached.
 pub fn Descent.level(self, machine: Machine) -> Size {

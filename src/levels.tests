@@ -161,6 +161,7 @@ test "the drawn tables and the answer agree with the snapshot, for any shape and
   nearby: [Nearby; 8],
   pid: FewPids,
   untyped: u8?,
+  is_pasted: Bool,
   size: (Columns, Rows),
 ) {
   index_bits = shape.levels.sum()
@@ -178,9 +179,15 @@ test "the drawn tables and the answer agree with the snapshot, for any shape and
     lines.push(Mapped { pid: near.pid, bits, page: near.page, access: near.access })
   }
 
-  // Part of an address is typed in binary, and a whole one in hex.
+  // Part of an address is typed in binary, and a whole one is typed or pasted in hex.
   typed = address.to_radix(2, total)[..total - (untyped else 0) % (total + 1)]
-  keys = if untyped is none { address.hex(total.ceil_div(4)) } else { "\r\t{typed}" }
+  whole = if is_pasted {
+    "\x1b[200~{address.hex(1)}\x1b[201~"
+  } else {
+    address.hex(total.ceil_div(4))
+  }
+
+  keys = if untyped is none { whole } else { "\r\t{typed}" }
   screen = screen_of(load(shape, lines), down.repeat(pid - 1) + keys, size)
   expect screen.contains(" in p{pid} (pid {pid})")
   check_lookup(screen, shape, lines.filter(line => line.pid == pid), typed)

@@ -9,6 +9,7 @@ import ./bit_facts { field_is_added, higher_bits_agree }
 pub type IndexBits = Int where 1 <= it <= 10
 pub type OffsetBits = Int where 1 <= it <= 16
 pub type Levels = List<IndexBits> where 2 <= it.size <= 4
+pub type AddressBits = Int where 0 <= it <= 56  // the most that those add up to
 
 // The index that's chosen in each table, from the top one down. It may stop short of the last.
 pub type Route = List<Size>
@@ -34,7 +35,7 @@ pub fn Shape.low_bit(self, level: Size) -> Size { @offset_bits + @levels[level +
 // The position just above the highest bit of this level's index.
 pub fn Shape.end_bit(self, level: Size) -> Size { @low_bit(level) + @levels[level] }
 
-pub fn Shape.address_bits(self) -> Size {
+pub fn Shape.address_bits(self) -> AddressBits {
   claim result == @levels.sum() + @offset_bits
 
   @end_bit(0)
