@@ -1,6 +1,6 @@
 // What the student is looking at, and what they can do. This module knows nothing about drawing.
 import ./descent { Descent }
-import ./machine { Machine, Page, Pid, Place }
+import ./machine { Entry, Machine, Page, Pid, Place }
 import ./prefix { Radix }
 import ./words
 
@@ -137,8 +137,21 @@ fn App.checkpoint(edit self) {
   })
 }
 
+// Whether there's one more step to undo than there was `before`, which leads back to that machine.
+spec fn App.can_undo_to(self, before: App) -> Bool {
+  @history.size == before.history.size + 1
+    and identical(@history[..before.history.size], before.history[..])
+    and identical(@history[before.history.size].machine, before.machine)
+}
+
 // The screens go back too, since the newer ones may not make sense on the older machine.
 pub fn App.undo(edit self) {
+  claim match (old @history).last() {
+    some(step) => identical(@machine, step.machine)
+      and identical(@history[..], (old @history)[..(old @history).size - 1])
+    none => identical(@machine, old @machine) and @history.is_empty()
+  }
+
   earlier = @history.pop() else return @notice.add("There's nothing to undo.")
   @machine = earlier.machine
   @screen = earlier.screen
@@ -148,6 +161,19 @@ pub fn App.undo(edit self) {
 }
 
 pub fn App.write(edit self, place: Place) {
+  require @machine.mappings.has(place)
+
+  // A write that the screen said would go through leaves the entry writable.
+  spec faults = (old @machine).verdict(place, :write).outcome is :faults
+  claim faults or @machine.mappings[place].access is :writable
+
+  // Either nothing changes, or the entry does and that can be undone.
+  claim if @machine.mappings[place] == (old @machine).mappings[place] {
+    identical(@machine, old @machine) and identical(@history, old @history)
+  } else {
+    not faults and @can_undo_to(old self)
+  }
+
   // Only a copy-on-write entry is changed by a write, so nothing else leaves a step to undo.
   verdict = @machine.verdict(place, :write)
   if verdict is :must_copy | :last_mapper {
@@ -159,6 +185,12 @@ pub fn App.write(edit self, place: Place) {
 }
 
 pub fn App.end_process(edit self, pid: Pid) {
+  claim not @machine.names.has(pid) and @can_undo_to(old self)
+  claim every place: Place {
+    @machine.entry(place)
+      == if place.pid == pid { Entry.empty } else { (old @machine).entry(place) }
+  }
+
   @to_end = none
   @checkpoint()
   freed = @machine.edit_value(machine => machine.end_process(pid))
