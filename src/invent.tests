@@ -13,6 +13,19 @@ test "every seed shows each way that a write can go, with memory to spare" (seed
   }
 }
 
+test "every seed has the teaching shape, a shared library and buffer, and children" (seed: Int) {
+  invented = from_seed(seed)
+  expect invented.shape == Shape { levels: [3, 3, 3, 3], offset_bits: 12 }
+  expect invented.page_count == 64 and invented.pages_in_use() < 64
+  expect invented.names.values().any(name => name.ends_with(" child"))
+
+  users = invented.users()
+  for label in ["libc code", "shared buffer"] {
+    labeled = invented.mappings.values().filter(mapping => mapping.label == label)
+    expect not labeled.is_empty() and labeled.all(mapping => users[mapping.page] is :several)
+  }
+}
+
 test "an invented machine can be printed and loaded" (seed: Int) {
   invented = from_seed(seed)
   expect snapshot.parse(snapshot.format(invented)) == invented

@@ -52,6 +52,33 @@ test "a snapshot is loaded" {
   expect main() == 0 and Stdout.out.contains("lonely")
 }
 
+const every_kind_of_line = """
+  levels 2 1
+  offset 4
+  pages 3
+
+  process 7 my shell
+    0x00 0x00 read-only     shell code
+    0x10 0x01 copy-on-write
+    0x70 0x02 writable      stack
+
+  process 2 spy
+    0x30 0x02 no-access     secrets
+
+  """
+
+test "a snapshot is printed as it was written, or else refused whole" {
+  run_as_written()
+  Env.arguments = ["m.txt", "--print"]
+  Fs.files["m.txt"] = concat([every_kind_of_line, "0x40 0x01 writable"])
+  expect main() == 1 and Stdout.out.is_empty()
+  expect Log.lines
+    == ["pagetables: line 12: a physical page can't be both writable and copy-on-write"]
+
+  Fs.files["m.txt"] = copy every_kind_of_line.bytes
+  expect main() == 0 and Stdout.out.utf8_lossy() == every_kind_of_line
+}
+
 test "a snapshot that's wrong or missing is reported" {
   run_as_written()
   Env.arguments = ["m.txt"]

@@ -22,6 +22,7 @@ test "a wrong header is refused" {
   expect complaint(levels).contains("expected `levels`")
   expect complaint("levels 2 2\n").starts_with("2: expected `offset`")
   expect complaint("levels 2 2\noffset 17").starts_with("2: expected `offset`")
+  expect complaint("levels 2 2\noffset 4\nprocess 1 a").starts_with("3: expected `pages`")
   expect complaint("levels 2 2\noffset 4\npages 0").starts_with("3: expected `pages`")
   expect complaint("levels 2 2\noffset 4\npages 65537").starts_with("3: expected `pages`")
   expect complaint("{header}0 0 writable") == "4: expected `process PID NAME`"
