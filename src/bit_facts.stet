@@ -20,7 +20,7 @@ pub proof fn higher_bits_agree(a: Int, b: Int, low_bit: Int) {
   claim every bit in low_bit..=56 { (a < 1 << bit) == (b < 1 << bit) }
 }
 
-pub proof fn low_bits_are_cleared(number: Int, bits: Int) {
+proof fn low_bits_are_cleared(number: Int, bits: Int) {
   require number >= 0, 0 <= bits <= 56
 
   spec cleared = (number >> bits) << bits

@@ -32,18 +32,17 @@ pub fn Descent.of_address(machine: Machine, pid: Pid, radix: Radix, address: Siz
   for position in reverse 0..bits.ceil_div(radix.digit_bits) {
     invariant descent.pid == pid and descent.prefix.shape == machine.shape
     invariant descent.prefix.open_bits == min(position * radix.digit_bits, bits)
+
+    // The digits that have been typed are the start of the address.
     invariant descent.prefix.begins(address)
 
     low_bit = position * radix.digit_bits
     digit = (address >> low_bit) % (1 << radix.digit_bits)
     spec typed = descent.prefix
-    prove (typed.open_bits - 1) / radix.digit_bits * radix.digit_bits == low_bit by { cases radix }
     proof digit_continues(typed.lowest, address, typed.open_bits, low_bit, radix.digit_bits)
     _ = descent.type_digit(machine, radix, digit)
   }
 
-  prove descent.prefix.open_bits == 0 and descent.prefix.lowest == address
-  prove machine.shape.low_bit(machine.shape.depth() - 1) >= 0
   descent
 }
 

@@ -1,5 +1,5 @@
 // The start of an address: the bits that have been typed so far, from the highest down.
-import ./bit_facts { field_is_added, higher_bits_agree, low_bits_are_cleared, shifts_add_up }
+import ./bit_facts { field_is_added, higher_bits_agree, shifts_add_up }
 import ./shape { Route, Shape, indexes_agree }
 
 // It stands for every address from `lowest` to `highest()`, which differ in their `open_bits`.
@@ -86,7 +86,6 @@ fn Prefix.reopen(edit self, open_bits: Int) {
   claim @shape == old @shape and @open_bits == min(open_bits, @shape.address_bits())
   claim @begins(old @lowest)
 
-  proof low_bits_are_cleared(@lowest, min(open_bits, @shape.address_bits()))
   @open_bits = min(open_bits, @shape.address_bits())
   @lowest = (@lowest >> @open_bits) << @open_bits
 }
@@ -134,7 +133,6 @@ pub fn Prefix.type_digit(edit self, radix: Radix, digit: Size) -> Bool {
   spec above = @lowest >> end_bit
   prove (@lowest >> low_bit) / base == above by {
     shifts_add_up(@lowest, low_bit, radix.digit_bits)
-    cases end_bit == @shape.address_bits()
   }
 
   @reopen(end_bit)
@@ -142,7 +140,7 @@ pub fn Prefix.type_digit(edit self, radix: Radix, digit: Size) -> Bool {
   proof higher_bits_agree(@lowest + (digit << low_bit), @lowest, end_bit)
   @open_bits = low_bit
   @lowest += digit << low_bit
-  prove @lowest >> low_bit == above * base + digit by { cases end_bit == @shape.address_bits() }
+  prove @lowest >> low_bit == above * base + digit
   true
 }
 
