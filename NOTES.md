@@ -29,7 +29,8 @@
 - The last entry to map a copy-on-write page writes without a copy, and becomes writable.
 - A copy goes to the lowest free page. If none is free, the write faults.
 - A fault changes nothing, and doesn't end the process.
-- Undo also returns to the screen where the change was made.
+- Undo also returns to the screen where the change was made. On the overview it selects the same
+  process, but may leave the focus on the physical pages.
 - Tables that don't fit side by side slide left, so that the lowest one reached stays in view.
 - Every invented machine has four levels of 3 bits, and 64 pages of 4 KiB. It has a shared library,
   a shared buffer, forked children and at least one free page.

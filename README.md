@@ -55,20 +55,48 @@ entry and `copy-on-write` in another, since the writes would show in what should
 
 For every machine, whether it was invented, loaded or changed since:
 
+- An address's indexes, top level first, followed by its offset, are exactly its bits. So no two
+  addresses choose the same indexes and offset.
+- Typing an address's digits from the first, in hex or binary, gives that address and its indexes.
+  Part of an address decides the levels whose bits are all typed, and no others.
 - Given an index for each level, a lookup finds a page exactly when one is mapped there, and it's
   that page. Otherwise it names the first level whose entry is empty.
-- No two addresses choose the same indexes and offset.
-- A page's list of mappers has every entry that maps it, once, and no others.
+- A physical address is the page's start plus the offset.
+- Mapping a page stores that mapping, makes the tables above it, and changes no other entry. It's
+  refused, with no change, exactly when the process or the page doesn't exist, the address is mapped
+  already, or the page would be both writable and copy-on-write.
+- A page's list of mappers has every entry that maps it, once, and no others. The virtual address
+  that's worked out for each one chooses that entry.
 - The total of pages in use counts each mapped page once.
-- Ending a process frees exactly the pages that it maps and nobody else does, and changes nobody
-  else's tables.
+- Ending a process frees exactly the pages that it maps and nobody else does, lists each once, and
+  changes nobody else's tables.
 - An access copies the page exactly when it's a write to a copy-on-write page that another entry
   maps, and a page is free. It faults only if none is free for that copy, or the entry forbids it.
 - A write does what was predicted, and changes no other entry. One that the entry forbids always
-  faults, and one to a copy-on-write page never lands on a page that another entry maps.
+  faults, and one to a copy-on-write page never lands on a page that another entry maps. A copy goes
+  to the lowest free page.
+- No page is ever writable in one entry and copy-on-write in another.
+- A write that changes an entry, and the end of a process, each leave one step to undo. Any other
+  write leaves none. Undo brings back the machine exactly as it was before that step.
+
+The proofs begin at a digit's value or a parsed mapping, and end at numbers and lists, before they
+become text. They cover the calls that return, and don't rule out a panic.
+
+## What's checked as it runs
+
+That a new mapping's indexes and a chosen entry are inside their tables, and that a write goes
+through an entry that exists. Only a bug in the program could fail one of these.
 
 ## What's only tested
 
-Which bits go to which level, the physical address, reading and writing snapshots, inventing
-machines, typing, undo, and everything on the screen. One test reads the drawn tables as a student
-would, and checks that they lead to the answer that's printed below them.
+Reading and writing snapshots, inventing machines, what each key does, moving among entries, how
+much Backspace erases, which screen undo returns to, and everything that's drawn. That includes
+which entries are marked as possible, the reason that's given for a read or a write, the counts of
+shared pages and of processes, and the list of pages that ending a process keeps.
+
+- src/levels.tests loads snapshots of any shape, types all or part of an address in any process, and
+  reads the screen as a student would. Every drawn entry, the address's bits, and the physical
+  address or the level that failed have to agree with the snapshot.
+- src/model.tests writes, ends processes and undoes by keys, on a small machine. After each step,
+  the overview and every page's screen have to agree with a plain list of mappings.
+- test/run.stet plays the largest machine on a real terminal.
