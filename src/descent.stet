@@ -103,6 +103,8 @@ pub fn Descent.erase_digit(edit self, machine: Machine, radix: Radix) {
 // Chooses the entry under the cursor.
 pub fn Descent.go_down(edit self, machine: Machine) {
   if @lookup(machine) is not :table { return }
+
+  // allow(slow-guard): the check loops over at most four levels.
   @prefix.choose(@cursor)
   @reset_cursor(machine)
 }

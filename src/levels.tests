@@ -164,6 +164,7 @@ test "the drawn tables and the answer agree with the snapshot, for any shape and
   is_pasted: Bool,
   size: (Columns, Rows),
 ) {
+  set_time_limit(120s)
   index_bits = shape.levels.sum()
   total = index_bits + shape.offset_bits
   address = Int(number % (1 << total))

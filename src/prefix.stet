@@ -30,6 +30,8 @@ pub fn Prefix.empty(shape: Shape) -> Prefix {
 
 pub fn Prefix.of_route(shape: Shape, route: [Size]) -> Prefix {
   var prefix = Prefix.empty(shape)
+
+  // allow(slow-guard): the check loops over at most four levels.
   for index in route { prefix.choose(index) }
   prefix
 }
