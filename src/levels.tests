@@ -1,7 +1,7 @@
 // Reads the drawn tables as a student would, and compares them with the snapshot that was loaded.
 // Addresses are strings of bits here, so that none of the program's own arithmetic is used.
 import ./samples { FewPids, are_mixed }
-import ./screens { down, screen_of }
+import ./screens { Student, down, left, right, screen_of, up }
 import ./snapshot
 
 // A line of a snapshot. `bits` is the virtual address, without its offset.
@@ -42,12 +42,12 @@ fn drawn_tables(screen: Str) -> Map<Int, List<Text>> {
   lines = screen.lines().map(line => line.pad_end(200).char_list())
   top = lines.find_where(line => line.has('╮')) else panic("no table is drawn")
   var tables = Map<Int, List<Text>>()
-  for left, corner in lines[top] {
-    if corner != '╭' or lines[top][left + 1] != ' ' { continue }
-    right = left + (lines[top][left..].find('╮') else panic("a table is cut off"))
-    level = lines[top][left + "_ level ".size].to_digit(10) else panic("a table has no title")
-    rows = lines[top + 1..].filter(line => line[left] == '│')
-    tables[level - 1] = rows.map(row => row[left + 1..right].map(char => "{char}").join(""))
+  for first, corner in lines[top] {
+    if corner != '╭' or lines[top][first + 1] != ' ' { continue }
+    last = first + (lines[top][first..].find('╮') else panic("a table is cut off"))
+    level = lines[top][first + "_ level ".size].to_digit(10) else panic("a table has no title")
+    rows = lines[top + 1..].filter(line => line[first] == '│')
+    tables[level - 1] = rows.map(row => row[first + 1..last].map(char => "{char}").join(""))
   }
 
   tables
@@ -152,6 +152,24 @@ test "a lookup that stops at any level of an x86-64 shape shows the entry that f
 // A mapping whose address differs from the typed one in at most one bit, so that lookups reach
 // every level.
 data Nearby { pid: FewPids, flip: u8?, page: u16, access: Access }
+
+fn lines_near(shape: Shape, address: Int, nearby: [Nearby]) -> List<Mapped> {
+  index_bits = shape.levels.sum()
+  var lines = List<Mapped>()
+  for near in nearby {
+    flipped = near.flip.map(flip => 1 << (flip % index_bits)) else 0
+    bits = ((address >> shape.offset_bits) ^ flipped).to_radix(2, index_bits)
+    if lines.any(line => line.pid == near.pid and line.bits == bits) { continue }
+    if lines.any(line => line.page == near.page and are_mixed(line.access, near.access)) {
+      continue
+    }
+
+    lines.push(Mapped { pid: near.pid, bits, page: near.page, access: near.access })
+  }
+
+  lines
+}
+
 type Columns = Int where 80 <= it <= 160
 type Rows = Int where 24 <= it <= 50
 
@@ -165,20 +183,9 @@ test "the drawn tables and the answer agree with the snapshot, for any shape and
   size: (Columns, Rows),
 ) {
   set_time_limit(120s)
-  index_bits = shape.levels.sum()
-  total = index_bits + shape.offset_bits
+  total = shape.levels.sum() + shape.offset_bits
   address = Int(number % (1 << total))
-  var lines = List<Mapped>()
-  for near in nearby {
-    flipped = near.flip.map(flip => 1 << (flip % index_bits)) else 0
-    bits = ((address >> shape.offset_bits) ^ flipped).to_radix(2, index_bits)
-    if lines.any(line => line.pid == near.pid and line.bits == bits) { continue }
-    if lines.any(line => line.page == near.page and are_mixed(line.access, near.access)) {
-      continue
-    }
-
-    lines.push(Mapped { pid: near.pid, bits, page: near.page, access: near.access })
-  }
+  lines = lines_near(shape, address, nearby)
 
   // Part of an address is typed in binary, and a whole one is typed or pasted in hex.
   typed = address.to_radix(2, total)[..total - (untyped else 0) % (total + 1)]
@@ -192,4 +199,66 @@ test "the drawn tables and the answer agree with the snapshot, for any shape and
   screen = screen_of(load(shape, lines), down.repeat(pid - 1) + keys, size)
   expect screen.contains(" in p{pid} (pid {pid})")
   check_lookup(screen, shape, lines.filter(line => line.pid == pid), typed)
+}
+
+// The rest of the line that has this text.
+fn text_after(screen: Str, start: Str) -> Text? { (try screen.cut_text(start).1).cut('\n').0 }
+
+// The bits that the ruler shows as typed.
+fn typed_bits(screen: Str) -> Text {
+  row = text_after(screen, " binary  ") else panic("no ruler is drawn")
+  row.replace(" ", "").replace("·", "")
+}
+
+// The process that the screen's first "(pid N)" names.
+fn named_pid(screen: Str) -> Int {
+  rest = text_after(screen, "(pid ") else panic("no process is named")
+  rest.cut(')').0.to_int() else panic("not a pid")
+}
+
+const moves: List<Text> = [up, down, left, right, right, right, "n", "\x7f", "\t", "0", "1"]
+
+test "the tables agree with the snapshot wherever the arrows lead, and after a climb" (
+  shape: Shape,
+  number: u64,
+  nearby: [Nearby; 8],
+  choices: [u8; 12],
+) {
+  set_time_limit(120s)
+  address = Int(number % (1 << (shape.levels.sum() + shape.offset_bits)))
+
+  // With only two pages, most have another mapper to climb to.
+  lines = lines_near(shape, address, nearby.map(near => Nearby { ..near, page: near.page % 2 }))
+  start = lines[0]
+  var student = Student.new(load(shape, lines))
+  listed = student.press(down.repeat(start.pid - 1) + "\r\t{start.bits}\r")
+  expect listed.contains("Physical page 0x0{start.page},") and named_pid(listed) == start.pid
+
+  var screen = listed
+  for choice in choices {
+    before = screen
+    if before.contains("Who maps it") {
+      selected = student.press([up, down][choice % 2])
+      way_up = (text_after(selected, "Back up: ") else panic("no way up")).split_text(" ← ").list()
+      screen = student.press("\r")
+      expect typed_bits(screen) == way_up[..shape.depth()].reversed().join("")
+      expect named_pid(screen) == named_pid(selected)
+      page = text_after(screen, "It's in page ") else panic("the climb ended in a fault")
+      expect selected.contains("Physical page {page.cut(' ').0},")
+    } else {
+      key = moves[choice % moves.size]
+      screen = student.press(key)
+      if screen.contains("Who maps it") { continue }
+
+      // Going down chooses the entry under the cursor, and keeps the levels above it.
+      if key == right and text_after(before, "│› ") is some(row) {
+        level = drawn_tables(before).filter((_, rows) => rows.join("").contains("›")).key_at(0)
+        above = typed_bits(before)[..shape.levels[..level].sum()]
+        expect typed_bits(screen) == above + row.cut(' ').0
+      }
+    }
+
+    own = lines.filter(line => line.pid == named_pid(screen))
+    check_lookup(screen, shape, own, typed_bits(screen))
+  }
 }

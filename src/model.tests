@@ -1,10 +1,8 @@
 // A student writes, ends processes and undoes, by keys. After each step, the overview and every
 // physical page's screen have to agree with a plain list of mappings.
-import extra/term_ui as ui
 import ./app { App }
 import ./samples { Row, build }
-import ./screens { dialog_text, down, right }
-import ./view
+import ./screens { Student, dialog_text, down, one_line, right }
 
 const home = "\x1b[H"
 const all_pages = [0, 1, 2, 3]
@@ -63,22 +61,12 @@ fn listed(pages: [Int]) -> Text {
     + if pages.is_empty() { "" } else { ":" + pages.map(page => " 0x0{page}").join("") }
 }
 
-type Student { app: App, session: ui.Session }
-
-// Returns the screen after these keys.
-fn Student.press(edit self, keys: Str) -> Text {
-  @session.send_keys(keys, uses_alt: false)
-  @session.render((edit provider) => with ui.View = edit provider { view.show(edit @app) }).text()
-}
-
 // Goes to a row of one of the overview's two lists.
 fn Student.select(edit self, list: Str, row: Size) -> Text {
   _ = @press("m")
   if @session.focused_name() != list { _ = @press("\t") }
   @press(home + (if list == "pages" { right } else { down }).repeat(row))
 }
-
-fn one_line(screen: Str) -> Text { screen.words().list().join(" ") }
 
 // The rows of the list at the left of the screen, below its titles.
 fn list_rows(screen: Str) -> List<Text> {
@@ -147,7 +135,7 @@ test "the screens agree with a plain list through writes, endings and undos" (
 ) {
   set_time_limit(120s)
   (built, kept) = build(rows)
-  var student = Student { app: App.new(built, ""), session: ui.Session.new((80, 24)) }
+  var student = Student.new(App.new(built, ""))
   var model = Model { pids: [1, 2, 3], rows: kept }
 
   // The model before each change, and the screen that the change was made on.

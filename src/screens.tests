@@ -11,17 +11,30 @@ pub const left = "\x1b[D"
 
 const fork_example: [u8] = embed "../examples/fork.txt"
 
-pub fn screen_of(take app: App, keys: Str, size: (Int, Int) = (80, 24)) -> Text {
-  var current = app, session = ui.Session.new(size)
-  session.send_keys(keys, uses_alt: false)
-  session.render((edit provider) => with ui.View = edit provider { view.show(edit current) }).text()
+pub data Student { app: App, session: ui.Session }
+
+pub fn Student.new(take app: App, size: (Int, Int) = (80, 24)) -> Student {
+  Student { app, session: ui.Session.new(size) }
 }
+
+// Returns the screen after these keys.
+pub fn Student.press(edit self, keys: Str) -> Text {
+  @session.send_keys(keys, uses_alt: false)
+  @session.render((edit provider) => with ui.View = edit provider { view.show(edit @app) }).text()
+}
+
+pub fn screen_of(take app: App, keys: Str, size: (Int, Int) = (80, 24)) -> Text {
+  var student = Student.new(app, size)
+  student.press(keys)
+}
+
+pub fn one_line(screen: Str) -> Text { screen.words().list().join(" ") }
 
 // The text on the screen after these keys, with one space between words, however they were wrapped.
 pub fn after(keys: Str) -> Text { after_loading(fork_example.utf8_lossy(), keys) }
 
 pub fn after_loading(text: Str, keys: Str) -> Text {
-  screen_of(App.new(snapshot.parse(text), "snapshot"), keys).words().list().join(" ")
+  one_line(screen_of(App.new(snapshot.parse(text), "snapshot"), keys))
 }
 
 // The words in the dialog that asks about ending a process, without its keys or what's behind it.
