@@ -1,5 +1,5 @@
 import ./invent
-import ./screens { after, down, left, right, screen_of, up }
+import ./screens { Student, after, down, left, right, screen_of, up }
 
 test "every screen's keys fit, down to the last" {
   keys = each("", "\t", "\r", "\r\t", "05a7", "05a7\r")
@@ -61,4 +61,36 @@ test "no keys break the screen, for any shape" (shape: Shape, address: u32, choi
   }
 
   _ = screen_of(App.new(lonely, ""), keys_for(choices))
+}
+
+type Action =
+  | keys(u8)
+  | click(column: Extent, row: Extent)
+  | wheel(column: Extent, row: Extent, is_down: Bool)
+  | paste(u32)
+  | resize(Extent, Extent)
+
+test "no click, paste or resize breaks the screen" (seed: u8, actions: [Action; 16]) {
+  var student = Student.new(App.new(invent.from_seed(seed), ""))
+  for action in actions {
+    match action {
+      :keys(choice) => student.session.send_keys(keys_for([choice]), uses_alt: false)
+      :click(column, row) => student.session.send_keys(mouse_report(0, column, row))
+      :wheel(column, row, is_down) =>
+        student.session.send_keys(mouse_report(64 + Int(is_down), column, row))
+      :paste(number) => student.session.send_event(:paste(number.hex(1)))
+      :resize(columns, rows) => student.session.resize((columns, rows))
+    }
+
+    _ = student.press("")
+  }
+}
+
+// What a terminal sends for a button that's pressed somewhere in its first 80 by 24 cells.
+fn mouse_report(button: Int, column: Int, row: Int) -> Text {
+  "\x1b[<{button};{column % 80 + 1};{row % 24 + 1}M"
+}
+
+test "a click selects a page on the map" {
+  expect after("{mouse_report(0, 50, 4)}\r").contains("Physical page 0x02")
 }
