@@ -9,6 +9,10 @@ test "a whole address is translated, however it's entered" {
   expect after(keys).contains("A read succeeds") and after(keys).contains("A write copies the page")
 }
 
+test "an address may be typed in capitals, with its 0X" {
+  expect after("0X05A7").contains("0x05a7 → physical 0x04a7")
+}
+
 test "the ruler shows which bits belong to which level" {
   expect after("05a").contains("level 1 level 2 level 3 offset bits 15-13 12-11 10-8 7-0")
   expect after("05a").contains("binary 000 00 101 1010····")
