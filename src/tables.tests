@@ -103,3 +103,24 @@ test "the tables that are drawn lead to the answer that's given" (seed: u8, pick
     expect marked.size == 4 and screen.contains("physical {content}{(address % 4096).hex(3)}")
   }
 }
+
+test "an address means the same, typed or pasted, however it's spelled" (
+  shape: Shape,
+  number: u64,
+  has_prefix: Bool,
+  capitals: [Bool; 16],
+) {
+  var lonely = Machine.new(shape, 1)
+  lonely.add_process(1, "a")
+  digits = (number % (1 << shape.address_bits())).hex(shape.address_bits().ceil_div(4))
+  plain = if has_prefix { "0x{digits}" } else { digits }
+  spelled = List
+    .filled_by(plain.size, at => {
+      if capitals[at] { plain[at..at + 1].upper_ascii() } else { "{plain[at..at + 1]}" }
+    })
+    .join("")
+
+  typed = screen_of(App.new(lonely, ""), spelled)
+  expect typed.contains("Address 0x{digits} in a")
+  expect typed == screen_of(App.new(lonely, ""), "\x1b[200~{spelled}\x1b[201~")
+}
