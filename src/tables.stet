@@ -48,8 +48,8 @@ fn tables_keys(edit app: App) {
   address_keys(edit app)
   if ui.is_pressed(:backspace) { app.erase_digit() }
 
-  // This also lets an address be typed with its 0x, since the x clears the 0.
-  if ui.is_pressed(:char('x')) { app.clear_address() }
+  // This also lets an address be typed with its 0x or 0X, since the x clears the 0.
+  if ui.is_pressed(:char('x')) or ui.is_pressed(:char('X')) { app.clear_address() }
   if ui.is_pressed(:tab) { app.switch_radix() }
 
   if ui.is_pressed(:up) { app.move(:previous_entry) }
