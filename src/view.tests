@@ -1,5 +1,5 @@
 import ./invent
-import ./screens { Student, after, down, left, right, screen_of, up }
+import ./screens { Student, after, after_loading, down, left, right, screen_of, up }
 
 test "every screen's keys fit, down to the last" {
   keys = each("", "\t", "\r", "\r\t", "05a7", "05a7\r")
@@ -13,6 +13,27 @@ test "help opens over any screen, and closes again" {
 }
 
 test "m returns to the machine from anywhere" { expect after("8000\r{down}\r\rm") == after("") }
+
+const one_page = "levels 2 2\noffset 4\npages 2\n"
+
+test "a long name doesn't hide which process is about to end, or what that frees" {
+  name = "/usr/lib/firefox/firefox -contentproc -childID 3 -isForBrowser ".repeat(3)
+  twins = "{one_page}process 41 {name}\nprocess 42 {name}"
+  expect after_loading(twins, "k").contains("(pid 41)?")
+  expect after_loading(twins, "").contains("nobody else maps: 0 pages (0 B).")
+  expect after_loading(twins, "\r").contains("(pid 41)")
+}
+
+test "a long label doesn't hide a page's access" {
+  label = "the part of the heap that the parent and the child still share ".repeat(3)
+  screen = after_loading("{one_page}process 1 a\n0 0 read-only {label}", each("00", "00{left}"))
+  expect screen.contains(", read-only).")
+}
+
+test "a page with ten mappers still says that it counts once" {
+  mappers = List.filled_by(10, pid => "process {pid} a\n0 0 read-only\n").join("")
+  expect after_loading(one_page + mappers, "00\r").contains("and counts once in the total.")
+}
 
 const all_keys: List<Text> = [
   "\r",
