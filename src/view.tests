@@ -1,5 +1,6 @@
 import ./invent
 import ./screens { Student, after, after_loading, down, left, right, screen_of, up }
+import ./snapshot
 
 test "every screen's keys fit, down to the last" {
   keys = each("", "\t", "\r", "\r\t", "05a7", "05a7\r")
@@ -33,6 +34,54 @@ test "a long label doesn't hide a page's access" {
 test "a page with ten mappers still says that it counts once" {
   mappers = List.filled_by(10, pid => "process {pid} a\n0 0 read-only\n").join("")
   expect after_loading(one_page + mappers, "00\r").contains("and counts once in the total.")
+}
+
+// Runs of these make names and labels that are long or wide, or that break lines.
+const letters: List<Text> = ["a", "b ", "c-", "漢", "e\u{301}", "d\u{2028}", "d\u{85}", "\x07"]
+
+fn long_text(runs: [(u8, u8)]) -> Text {
+  "x" + runs.map(((letter, count)) => letters[letter % letters.size].repeat(count)).join("")
+}
+
+// Whether all of this is on the screen, however it was wrapped.
+fn shows(screen: Str, text: Str) -> Bool {
+  screen.words().list().join("").contains(text.words().list().join(""))
+}
+
+test "every explanation is whole at 80 by 24, whatever the names and numbers" (
+  shape: Shape,
+  pid: Pid,
+  page: u16,
+  others: u8,
+  name: [(u8, u8); 3],
+  label: [(u8, u8); 3],
+) {
+  set_time_limit(120s)
+  var text = "levels {shape.levels.map(bits => "{bits}").join(" ")}\n"
+  text.add("offset {shape.offset_bits}\npages {Int(page) + 1}\n")
+  pids = [pid] + List.filled_by(others, other => Pid(other)).filter(other => other != pid)
+  for each_pid in pids {
+    text.add("process {each_pid} {long_text(name)}\n0 {page} copy-on-write {long_text(label)}\n")
+  }
+
+  var student = Student.new(App.new(snapshot.parse(text), ""))
+  own = if pids.size == 1 { "1 page" } else { "0 pages" }
+  overview = student.press("")
+  expect shows(overview, "(pid {pid}) maps 1 page")
+  expect shows(overview, "nobody else maps: {own} (") and shows(overview, "B). ↑↓ move")
+  expect student.press("k").contains("(pid {pid})?")
+
+  last_table = student.press("\x1b" + "\r".repeat(shape.depth()))
+  expect shows(last_table, "(pid {pid})") and shows(last_table, ", copy-on-write). 0-f type")
+
+  found = student.press("\r")
+  expect shows(found, "(pid {pid})") and shows(found, ", copy-on-write). A read succeeds")
+  expect shows(found, "A write ") and shows(found, ". enter who maps it")
+
+  listed = student.press("\r")
+  expect shows(listed, "and counts once in the total.")
+  expect shows(listed, "(pid {pid}) A read succeeds")
+  expect shows(listed, "A write ") and shows(listed, ". ↑↓ move")
 }
 
 const all_keys: List<Text> = [
