@@ -32,6 +32,8 @@
 - Undo also returns to the screen where the change was made. On the overview it selects the same
   process, but may leave the focus on the physical pages.
 - Tables that don't fit side by side slide left, so that the lowest one reached stays in view.
+- In a sentence, a long name is cut so that it takes 48 columns with its pid, and a long label is
+  cut at 60.
 - Every invented machine has four levels of 3 bits, and 64 pages of 4 KiB. It has a shared library,
   a shared buffer, forked children and at least one free page.
 - A snapshot with a mistake is refused whole, with the line's number and exit code 1.

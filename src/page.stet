@@ -14,9 +14,9 @@ const mapper_columns = [
 fn page_screen(edit app: App, page: Page, row: Size) {
   machine = app.machine
   mappers = machine.mappers(page)
-  ui.column(height: :fixed(2), padding: (1, 0), () => {
+  ui.column(padding: (1, 0), () => {
     ui.label(words.page_heading(machine.shape, page), style: strong)
-    ui.label(words.page_summary(machine, page))
+    ui.text(words.page_summary(machine, page))
   })
 
   ui.panel("Who maps it", height: :fill, padding: (1, 0), () => {
@@ -65,5 +65,5 @@ fn way_up(machine: Machine, place: Place) {
   }
 
   runs.push(Run { text: words.process_title(machine, place.pid) })
-  ui.styled_text(runs, wraps: false)
+  ui.styled_text(runs)
 }

@@ -1,10 +1,25 @@
 // The sentences that explain the machine to a student.
+import printf
+import extra/tui
 import ./descent { Descent }
 import ./machine { Machine, Mapping, Outcome, Page, Pid, Verdict, page_text }
 import ./prefix { Prefix }
 import ./shape { Shape }
 
-pub fn process_title(machine: Machine, pid: Pid) -> Text { "{machine.names[pid]} (pid {pid})" }
+// The columns that the sentences can spare on an 80 by 24 screen.
+const widest_title = 48
+const widest_label = 60
+
+// A snapshot's words may be of any length, and may hold characters that break a line.
+fn shortened(text: Str, columns: Size) -> Text {
+  tui.truncate(printf.replace_control_chars(text), columns)
+}
+
+// The pid is never cut, since two processes may have the same name.
+pub fn process_title(machine: Machine, pid: Pid) -> Text {
+  ending = " (pid {pid})"
+  shortened(machine.names[pid], widest_title - ending.size) + ending
+}
 
 // Uses the largest unit that's exact, so that the sizes on the screen always add up.
 pub fn memory_size(machine: Machine, pages: Size) -> Text {
@@ -111,7 +126,7 @@ fn physical_text(shape: Shape, page: Page, address: Size) -> Text {
 }
 
 fn mapped_page(mapping: Mapping) -> Text {
-  purpose = if mapping.label.is_empty() { "" } else { "{mapping.label}, " }
+  purpose = if mapping.label.is_empty() { "" } else { "{shortened(mapping.label, widest_label)}, " }
   "page {page_text(mapping.page)} ({purpose}{mapping.access.word})"
 }
 
