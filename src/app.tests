@@ -1,4 +1,4 @@
-import ./screens { after, after_loading, dialog_text, down, screen_of }
+import ./screens { after, after_loading, dialog_text, down, right, screen_of }
 import ./snapshot
 
 test "a write to a copy-on-write page moves the writer to a copy" {
@@ -39,6 +39,14 @@ test "the last mapper's write is a step of its own to undo" {
 test "undo goes back to where the write was made" {
   expect after("05a7w\x1bu").contains("0x05a7 → physical 0x04a7")
   expect after("05a7w\x1bu\x1b") == after("")
+}
+
+test "undo goes back to the list and the page that were selected" {
+  expect after("k\r\tu ") == after("")
+  expect after("05a7wm\t\ru\x1b") == after("")
+
+  opened = "\t{right.repeat(4)}\r"
+  expect after("{opened}w\x1b{right}u\x1b") == after("{opened}\x1b")
 }
 
 test "before a process ends, it says what's freed and what's kept" {
