@@ -1,4 +1,4 @@
-import ./screens { after, after_loading, dialog_text, down, right, screen_of }
+import ./screens { Student, after, after_loading, dialog_text, down, fork_app, right, screen_of }
 import ./snapshot
 
 test "a write to a copy-on-write page moves the writer to a copy" {
@@ -47,6 +47,49 @@ test "undo goes back to the list and the page that were selected" {
 
   opened = "\t{right.repeat(4)}\r"
   expect after("{opened}w\x1b{right}u\x1b") == after("{opened}\x1b")
+}
+
+// Several of these go straight to the page that's copied on write.
+const steps: List<Text> = [
+  "\t",
+  "\r",
+  "\x1b",
+  "m",
+  down,
+  right,
+  "05a7",
+  "05a7\r",
+  "\t{right.repeat(4)}\r",
+  "w",
+  "w",
+  "k\r",
+]
+
+test "after undo, keys do what they would have done before the change" (choices: [u8; 12]) {
+  set_time_limit(120s)
+  var student = Student.new(fork_app()), pressed = ""
+  var before_changes = List<Text>()
+  for choice in choices {
+    keys = steps[choice % steps.size]
+    _ = student.press(keys)
+    if student.app.history.size > before_changes.size { before_changes.push(pressed) }
+    pressed.add(keys)
+  }
+
+  for _, earlier in reverse before_changes {
+    var unchanged = Student.new(fork_app())
+    _ = unchanged.press(earlier)
+    _ = student.press("u")
+
+    // Hex or binary is the student's preference, which undo leaves alone.
+    unchanged.app.radix = student.app.radix
+    for key in [" ", "\x1b", "m", "\t"] { expect student.press(key) == unchanged.press(key) }
+  }
+}
+
+test "with nothing to undo, the focus stays where it is" {
+  keys = each("\t", "\t\r\x1b\t")
+  expect after("{keys}u ") == after(keys)
 }
 
 test "before a process ends, it says what's freed and what's kept" {

@@ -167,10 +167,7 @@ test "the screens agree with a plain list through writes, endings and undos" (
       :undo => if past.pop() is some((earlier, screen)) {
         model = earlier
         expect student.press("u").lines().last() == " Undone."
-
-        // Undo brings back the screen and its selected row, but not which list has the focus.
-        expect student.press(if student.session.focused_name() == "pages" { "\t" } else { " " })
-          == screen
+        expect student.press(" ") == screen
       } else {
         expect student.press("u").lines().last() == " There's nothing to undo."
       }
