@@ -29,8 +29,8 @@
 - The last entry to map a copy-on-write page writes without a copy, and becomes writable.
 - A copy goes to the lowest free page. If none is free, the write faults.
 - A fault changes nothing, and doesn't end the process.
-- Undo also returns to the screen where the change was made. On the overview it selects the same
-  process, but may leave the focus on the physical pages.
+- Undo also returns to the screen where the change was made, with the same things selected there
+  and on the screens behind it. It doesn't switch between hex and binary.
 - Tables that don't fit side by side slide left, so that the lowest one reached stays in view.
 - In a sentence, a long name is cut so that it takes 48 columns with its pid, and a long label is
   cut at 60.

@@ -6,6 +6,9 @@ import ./words
 
 pub type Screen = overview | tables(Descent) | page(page: Page, row: Size)
 
+// The overview's two lists. Each one's control on the screen has its name.
+pub type Pane = processes | pages
+
 // The ways to move through the tables without typing.
 pub type Move = down_a_level | up_a_level | previous_entry | next_entry | next_used_entry
 
@@ -14,7 +17,9 @@ pub data Checkpoint {
   machine: Frozen<Machine>,
   screen: Screen,
   trail: List<Screen>,
+  pane: Pane,
   process_row: Size,
+  page_cursor: Page,
 }
 
 pub data App {
@@ -23,9 +28,9 @@ pub data App {
   source: Text,  // where the machine came from, such as "seed 7"
   screen: Screen = :overview,
   trail: List<Screen> = [],  // the screens that led to this one
+  pane: Pane = :processes,   // the one that has the focus, or had it when the overview was left
   process_row: Size = 0,
   page_cursor: Page = 0,
-  came_from_map: Bool = false,  // whether the overview was left from a page, and not a process
   radix: Radix = :hex,
   to_end: Pid? = none,  // the process that the student is being asked about
   shows_help: Bool = false,
@@ -55,14 +60,10 @@ pub fn App.go_to_overview(edit self) {
 pub fn App.open_tables(edit self, place: Place) { @open(:tables(Descent.new(@machine, place))) }
 
 pub fn App.open_selected_process(edit self) {
-  @came_from_map = false
   if @selected_pid() is some(pid) { @open_tables(Place { pid, route: [] }) }
 }
 
-pub fn App.open_page(edit self, page: Page) {
-  @came_from_map = true
-  @open(:page(page, 0))
-}
+pub fn App.open_page(edit self, page: Page) { @open(:page(page, 0)) }
 
 // Opens the page that this entry maps, with the entry selected among the page's mappers.
 fn App.open_page_from(edit self, place: Place) {
@@ -133,7 +134,9 @@ fn App.checkpoint(edit self) {
     machine: @machine,
     screen: @screen,
     trail: @trail,
+    pane: @pane,
     process_row: @process_row,
+    page_cursor: @page_cursor,
   })
 }
 
@@ -156,7 +159,9 @@ pub fn App.undo(edit self) {
   @machine = earlier.machine
   @screen = earlier.screen
   @trail = earlier.trail
+  @pane = earlier.pane
   @process_row = earlier.process_row
+  @page_cursor = earlier.page_cursor
   @notice = "Undone."
 }
 

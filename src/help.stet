@@ -21,11 +21,7 @@ const key_guide: List<(Text, Text)> = [
 // The keys that are most useful now. They have to fit in 80 columns, beside help and quit.
 fn key_hints(app: App) -> List<(Text, Text)> {
   match app.screen {
-    :overview if ui.has_focus("pages") => [
-      ("arrows", "move"),
-      ("enter", "open"),
-      ("tab", "processes"),
-    ]
+    :overview if app.pane is :pages => [("arrows", "move"), ("enter", "open"), ("tab", "processes")]
     :overview => [("↑↓", "move"), ("enter", "tables"), ("k", "end process"), ("tab", "pages")]
     :tables(descent) if descent.lookup(app.machine) is :page(_) => [
       ("enter", "who maps it"),

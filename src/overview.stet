@@ -25,7 +25,9 @@ table tile_for(users: Users, is_mapped_by_selected: Bool) -> Tile {
 }
 
 fn overview(edit app: App) {
-  ui.autofocus(if app.came_from_map { "pages" } else { "processes" })
+  ui.autofocus(app.pane.name)
+  if Pane.all.first_where(pane => ui.has_focus(pane.name)) is some(focused) { app.pane = focused }
+
   ui.column(height: :fixed(2), padding: (1, 0), () => ui.text(words.machine_total(app.machine)))
   ui.row(height: :fill, () => {
     ui.panel("Processes", width: :fill, padding: (1, 0), () => process_list(edit app))
@@ -33,7 +35,7 @@ fn overview(edit app: App) {
   })
 
   ui.column(height: :fixed(3), padding: (1, 0), () => {
-    if ui.has_focus("pages") {
+    if app.pane is :pages {
       ui.text(words.page_summary(app.machine, app.page_cursor))
     } else if app.selected_pid() is some(pid) {
       ui.text(words.process_summary(app.machine, pid))

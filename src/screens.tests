@@ -33,7 +33,9 @@ pub fn one_line(screen: Str) -> Text { screen.words().list().join(" ") }
 // The text on the screen after these keys, with one space between words, however they were wrapped.
 pub fn after(keys: Str) -> Text { one_line(screen_of(fork_app(), keys)) }
 
-pub fn fork_app() -> App { App.new(snapshot.parse(fork_example.utf8_lossy()), "snapshot") }
+pub fn fork_app() -> App {
+  App.new(snapshot.parse(fork_example.utf8_lossy()), "snapshot")
+}
 
 pub fn after_loading(text: Str, keys: Str) -> Text {
   one_line(screen_of(App.new(snapshot.parse(text), "snapshot"), keys))

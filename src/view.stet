@@ -3,7 +3,7 @@ part help, levels, overview, page, ruler, tables
 
 import extra/term_ui as ui
 import extra/tui { Color, Frame, Run, Style }
-import ./app { App }
+import ./app { App, Pane }
 import ./descent { Descent }
 import ./machine { Access, Entry, Machine, Operation, Outcome, Page, Pid, Place, Users, page_text }
 import ./prefix { Prefix }
@@ -40,7 +40,11 @@ pub fn show(edit app: App) {
   if ui.is_pressed(:escape) { app.go_back() }
   if ui.is_pressed(:char('m')) { app.go_to_overview() }
   if ui.is_pressed(:char('?')) { app.shows_help = true }
-  if ui.is_pressed(:char('u')) { app.undo() }
+  if ui.is_pressed(:char('u')) {
+    app.undo()
+    ui.focus(app.pane.name)
+  }
+
   if ui.is_pressed(:char('q')) { ui.quit() }
   if app.notice.is_empty() { key_line(app) } else { ui.label(" {app.notice}", style: caution) }
   if app.shows_help { help_dialog(edit app) }
