@@ -1,5 +1,5 @@
 import ./invent
-import ./screens { Student, after, after_loading, down, left, right, screen_of, up }
+import ./screens { Student, after, after_loading, down, fork_app, left, right, screen_of, up }
 import ./snapshot
 
 test "every screen's keys fit, down to the last" {
@@ -14,6 +14,13 @@ test "help opens over any screen, and closes again" {
 }
 
 test "m returns to the machine from anywhere" { expect after("8000\r{down}\r\rm") == after("") }
+
+test "q quits while it asks about ending a process" {
+  var student = Student.new(fork_app())
+  expect student.press("k").contains("q quit")
+  _ = student.press("q")
+  expect student.session.has_quit()
+}
 
 const one_page = "levels 2 2\noffset 4\npages 2\n"
 
