@@ -140,6 +140,14 @@ test "no keys break the screen, for any shape" (shape: Shape, address: u32, choi
   _ = screen_of(App.new(lonely, ""), keys_for(choices))
 }
 
+test "q quits after any keys, and nothing else does" (seed: u8, choices: [u8; 6]) {
+  var student = Student.new(App.new(invent.from_seed(seed), ""))
+  _ = student.press(keys_for(choices))
+  expect not student.session.has_quit()
+  _ = student.press("q")
+  expect student.session.has_quit()
+}
+
 type Action =
   | keys(u8)
   | click(column: Extent, row: Extent)
