@@ -58,6 +58,7 @@ fn ending_dialog(edit app: App, pid: Pid) {
       ui.text(words.would_keep(app.machine, pid), style: Tile.shared.style)
       if ui.is_pressed(:enter, help: "end it") { app.end_process(pid) }
       if ui.is_pressed(:escape, help: "leave it running") { app.to_end = none }
+      if ui.is_pressed(:char('q'), help: "quit") { ui.quit() }
       ui.key_help()
     },
   )
