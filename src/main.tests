@@ -19,6 +19,13 @@ test "q quits, and the terminal is put back" {
   expect Stdout.out.contains("Physical pages")
 }
 
+test "Esc and the next key are two keys, even if they arrive together" {
+  run_as_written()
+  Stdin.after(1s, "k\x1b\r")
+  Stdin.after(2s, "q")
+  expect main() == 0 and Stdout.out.contains("type it in hex")
+}
+
 test "Ctrl-C isn't a success" {
   run_as_written()
   Stdin.after(1s, "\x03")
