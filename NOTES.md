@@ -31,6 +31,7 @@
 - A fault changes nothing, and doesn't end the process.
 - Undo also returns to the screen where the change was made, with the same things selected there
   and on the screens behind it. It doesn't switch between hex and binary.
+- Alt with a key counts as Esc and then that key, since a terminal sends the same for both.
 - Tables that don't fit side by side slide left, so that the lowest one reached stays in view.
 - In a sentence, a long name is cut so that it takes 48 columns with its pid, and a long label is
   cut at 60.

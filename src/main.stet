@@ -25,6 +25,9 @@ Options is cli.Cli { file as "SNAPSHOT", seed as "--seed N" }
 // How long the program has to finish after a signal such as SIGTERM.
 const time_to_stop = 5s
 
+// No key here uses Alt, so an Esc is always a key of its own, however soon the next one comes.
+const screen_options = ui.Options { uses_alt: false }
+
 // A seed that's picked for the user is short enough to tell a class.
 const short_seeds = 10_000
 
@@ -41,7 +44,7 @@ fn choose_machine(options: Options) -> (Machine, Text) {
 // Takes over the terminal, runs the view until it ends, and then puts the terminal back.
 fn run_on_screen(edit app: App) -> ui.Ending {
   (ending, received) = terminal.full_screen(time_to_stop, screen => with ScreenIo = screen.io() {
-    ui.run(edit app, (edit draft, edit provider) => with ui.View = edit provider {
+    ui.run(edit app, screen_options, (edit draft, edit provider) => with ui.View = edit provider {
       view.show(edit draft)
     })
   })
