@@ -172,6 +172,23 @@ pub fn App.write(edit self, place: Place) {
   spec faults = (old @machine).verdict(place, :write).outcome is :faults
   claim faults or @machine.mappings[place].access is :writable
 
+  // It changes nobody else's entry, and nobody else sees a write to a copy-on-write page.
+  claim every other: Place {
+    other == place or @machine.entry(other) == (old @machine).entry(other)
+  }
+
+  claim identical(@machine.names, (old @machine).names)
+  claim if (old @machine).mappings[place].access is :copy_on_write and not faults {
+    every other, mapping in @machine.mappings {
+      other == place or mapping.page != @machine.mappings[place].page
+    }
+  }
+
+  // The entry moves only if the screen said that the page would be copied.
+  spec copies = (old @machine).verdict(place, :write).outcome is :copies
+  claim @machine.mappings[place].page
+    == if copies { (old @machine).free_page() } else { (old @machine).mappings[place].page }
+
   // Either nothing changes, or the entry does and that can be undone.
   claim if @machine.mappings[place] == (old @machine).mappings[place] {
     identical(@machine, old @machine) and identical(@history, old @history)
@@ -194,6 +211,10 @@ pub fn App.end_process(edit self, pid: Pid) {
   claim every place: Place {
     @machine.entry(place)
       == if place.pid == pid { Entry.empty } else { (old @machine).entry(place) }
+  }
+
+  claim every other: Pid {
+    other == pid or @machine.names.get(other) == (old @machine).names.get(other)
   }
 
   @to_end = none
