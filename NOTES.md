@@ -8,6 +8,11 @@
 - May one page be writable in one entry and copy-on-write in another? Real systems allow it, when
   one file is mapped both shared and privately. Here the snapshot is refused at the second such
   line, since the copy-on-write entry's owner would see the other's writes.
+- How large a snapshot should stay quick? SPEC.md gives no size, and nothing limits the number of
+  mappings. With 20,000 of them a key takes about 20 ms, and with 160,000 in 200 processes about
+  170 ms, since each row of a list searches them all. Each change also keeps a copy of the machine
+  for undo, about 23 MB at that size, so holding `w` on a widely shared page could use up memory.
+  Larger machines would need an index by page and by process, and a limit on undo or smaller steps.
 
 ## Rules that must always hold
 1. An address translates to the page that the tables on the screen lead to, and to no other.

@@ -94,9 +94,12 @@ much Backspace erases, which screen undo returns to, and everything that's drawn
 which entries are marked as possible, the reason that's given for a read or a write, the counts of
 shared pages and of processes, and the list of pages that ending a process keeps.
 
-- src/levels.tests loads snapshots of any shape, types all or part of an address in any process, and
-  reads the screen as a student would. Every drawn entry, the address's bits, and the physical
-  address or the level that failed have to agree with the snapshot.
+- src/levels.tests loads snapshots of any shape, types all or part of an address in any process, or
+  moves by the arrows and climbs from a page, and reads the screen as a student would. Every drawn
+  entry, the address's bits, and the physical address or the level that failed have to agree with
+  the snapshot.
 - src/model.tests writes, ends processes and undoes by keys, on a small machine. After each step,
   the overview and every page's screen have to agree with a plain list of mappings.
+- src/view.tests checks that long names, labels and numbers cut off no explanation at 80 by 24, and
+  that no key, click, paste or resize causes a panic.
 - test/run.stet plays the largest machine on a real terminal.
