@@ -100,6 +100,6 @@ shared pages and of processes, and the list of pages that ending a process keeps
   the snapshot.
 - src/model.tests writes, ends processes and undoes by keys, on a small machine. After each step,
   the overview and every page's screen have to agree with a plain list of mappings.
-- src/view.tests checks that long names, labels and numbers cut off no explanation at 80 by 24, and
-  that no key, click, paste or resize causes a panic.
+- src/view.tests checks that long names, labels and numbers push no pid, access, amount or verdict
+  out of a sentence at 80 by 24, and that no key, click, paste or resize causes a panic.
 - test/run.stet plays the largest machine on a real terminal.
