@@ -1,18 +1,7 @@
 # Notes
 
 ## Open questions
-- Do the tables themselves take up physical pages? SPEC.md doesn't say. Here they don't, so the
-  totals count only the pages that processes map.
-- Should a write or the end of a process really happen, or only be explained? Here both are
-  explained first, and can then be carried out and undone. A snapshot's file is never changed.
-- May one page be writable in one entry and copy-on-write in another? Real systems allow it, when
-  one file is mapped both shared and privately. Here the snapshot is refused at the second such
-  line, since the copy-on-write entry's owner would see the other's writes.
-- How large a snapshot should stay quick? SPEC.md gives no size, and nothing limits the number of
-  mappings. With 20,000 of them a key takes about 20 ms, and with 160,000 in 200 processes about
-  170 ms, since each row of a list searches them all. Each change also keeps a copy of the machine
-  for undo, about 23 MB at that size, so holding `w` on a widely shared page could use up memory.
-  Larger machines would need an index by page and by process, and a limit on undo or smaller steps.
+None.
 
 ## Rules that must always hold
 1. An address translates to the page that the tables on the screen lead to, and to no other.
@@ -22,7 +11,13 @@
 5. Ending a process frees exactly the pages that nobody else maps, and leaves everyone else's
    tables alone.
 6. A write does what was explained, and a write to a copy-on-write page never lands on a page that
-   another entry maps. So no page is writable in one entry and copy-on-write in another.
+   another entry maps. So no page is written in place through one entry (writable or shared-write)
+   and copy-on-write in another.
+7. A fork does what its question said, takes no page, changes no address's translation, and leaves
+   every other process alone. The child translates every address as its parent does.
+8. After a fork, neither process ever sees the other's writes to memory that was private, and both
+   keep writing to the same page where it was shared.
+9. The list of mappings shows each of the process's entries once, and agrees with its tables.
 
 ## Other rules
 - Levels are numbered from 1, at the top table.
@@ -34,6 +29,20 @@
 - The last entry to map a copy-on-write page writes without a copy, and becomes writable.
 - A copy goes to the lowest free page. If none is free, the write faults.
 - A fault changes nothing, and doesn't end the process.
+- A write, a fork and the end of a process really happen, and can be undone without limit. They
+  never touch the snapshot's file.
+- A fork turns a writable entry copy-on-write, in parent and child, if no other entry mapped its
+  page before. If one did, even in the same process, it stays writable. Every other access stays.
+- The child's pid is one more than the highest running, and its name is the parent's with " child"
+  added. It goes last in the list of processes, and is selected. If that pid would be above 2^56,
+  the most that a snapshot holds, or no process runs, `+` says so and changes nothing.
+- `+` asks first. It gives the child's pid, the tables copied (counting the top one), the entries
+  that turn copy-on-write, stay shared for writing or are neither, and the pages that the child
+  would need for its writes beside those that are free. Too few is a warning, and not a refusal.
+- A fork is one step to undo. It leads to the overview, with the focus on the processes.
+- `l` lists a process's entries by rising address, and starts on the first. Enter opens the tables
+  with the row's whole address typed, and after `w` the row stays selected.
+- At 80 by 24, the list of mappings and the question about a fork cut only names and labels.
 - Undo also returns to the screen where the change was made, with the same things selected there
   and on the screens behind it. It doesn't switch between hex and binary.
 - Alt with a key counts as Esc and then that key, since a terminal sends the same for both.
@@ -41,5 +50,5 @@
 - In a sentence, a long name is cut so that it takes 48 columns with its pid, and a long label is
   cut at 60.
 - Every invented machine has four levels of 3 bits, and 64 pages of 4 KiB. It has a shared library,
-  a shared buffer, forked children and at least one free page.
+  a shared buffer that's shared-write for its writers, forked children and at least one free page.
 - A snapshot with a mistake is refused whole, with the line's number and exit code 1.
