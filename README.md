@@ -47,9 +47,12 @@ everyone who shares that page. It's a full-screen terminal program, made for 80 
       0x0500 0x04 copy-on-write globals   # an address, a page, the access and an optional label
 
 The first three lines come in that order. An address is the start of a virtual page, and the tables
-on the way to it are made for you. The access is `read-only`, `writable`, `copy-on-write` or
-`no-access`. Numbers are decimal, or hex after `0x`. A physical page can't be `writable` in one
-entry and `copy-on-write` in another, since the writes would show in what should be a private copy.
+on the way to it are made for you. The access is `read-only`, `writable`, `shared-write`,
+`copy-on-write` or `no-access`. Numbers are decimal, or hex after `0x`.
+
+`shared-write` is for memory that stays shared through a fork. Like `writable`, it's written in
+place. A physical page can't be either of those in one entry and `copy-on-write` in another, since
+the writes would show in what should be a private copy.
 
 ## What's proved
 

@@ -18,6 +18,7 @@ table judge(operation: Operation, access: Access, is_shared: Bool, has_free_page
   _      | :no_access     | _     | _     => :all_forbidden
   :read  | _              | _     | _     => :allowed
   :write | :writable      | _     | _     => :allowed
+  :write | :shared_write  | _     | _     => :allowed
   :write | :read_only     | _     | _     => :write_forbidden
   :write | :copy_on_write | false | _     => :last_mapper
   :write | :copy_on_write | true  | true  => :must_copy
@@ -72,8 +73,16 @@ pub fn Machine.write(edit self, place: Place) -> Verdict {
   // It does what `verdict` said that it would.
   claim result == (old self).verdict(place, :write)
   claim if result.outcome is :faults { identical(self, old self) }
-  claim if result.outcome is not :faults { @mappings[place].access is :writable }
+  claim if result.outcome is not :faults and (old @mappings)[place].access is not :shared_write {
+    @mappings[place].access is :writable
+  }
+
   claim (result.outcome is :copies) == (@mappings[place].page != (old @mappings)[place].page)
+
+  // Memory that's written in place stays as it is, so whoever shares it goes on sharing it.
+  claim if (old @mappings)[place].access is :writable | :shared_write {
+    result.outcome is :succeeds and identical(self, old self)
+  }
 
   // A protected page is never written, and nobody else sees a write to a copy-on-write page.
   claim if (old @mappings)[place].access is :read_only | :no_access { result.outcome is :faults }
@@ -88,7 +97,7 @@ pub fn Machine.write(edit self, place: Place) -> Verdict {
   claim identical(@names, old @names) and @shape == old @shape and @page_count == old @page_count
 
   verdict = @verdict(place, :write)
-  if verdict.outcome is :faults { return verdict }
+  if verdict is not :must_copy | :last_mapper { return verdict }
 
   page = if verdict.outcome is :copies {
     @free_page() else panic("a copy is only promised when a page is free")

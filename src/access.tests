@@ -17,6 +17,7 @@ fn outcomes(access: Access) -> (Outcome, Outcome) {
 
 test "each kind of access to a shared page" {
   expect outcomes(:writable) == (:succeeds, :succeeds)
+  expect outcomes(:shared_write) == (:succeeds, :succeeds)
   expect outcomes(:read_only) == (:succeeds, :faults)
   expect outcomes(:copy_on_write) == (:succeeds, :copies)
   expect outcomes(:no_access) == (:faults, :faults)
@@ -30,6 +31,12 @@ test "the first writer gets a copy, and the last keeps the page" {
 
   expect machine.write(parent) == :last_mapper
   expect machine.look_up(parent) == :page(to(0, :writable))
+}
+
+test "a write to shared memory leaves its entry as it was" {
+  before = sharing_page_zero(each(:writable, :shared_write))
+  var machine = copy before
+  expect machine.write(child) == :allowed and machine == before
 }
 
 test "a page that one process maps twice is still copied" {

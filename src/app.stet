@@ -1,6 +1,6 @@
 // What the student is looking at, and what they can do. This module knows nothing about drawing.
 import ./descent { Descent }
-import ./machine { Entry, Machine, Page, Pid, Place }
+import ./machine { Access, Entry, Machine, Page, Pid, Place }
 import ./prefix { Radix }
 import ./words
 
@@ -168,9 +168,13 @@ pub fn App.undo(edit self) {
 pub fn App.write(edit self, place: Place) {
   require @machine.mappings.has(place)
 
-  // A write that the screen said would go through leaves the entry writable.
+  // A write that the screen said would go through leaves the entry writable, or shared-write if it
+  // was that.
   spec faults = (old @machine).verdict(place, :write).outcome is :faults
-  claim faults or @machine.mappings[place].access is :writable
+  spec was_shared_write = (old @machine).mappings[place].access is :shared_write
+  claim faults
+    or @machine.mappings[place].access
+      == if was_shared_write { Access.shared_write } else { :writable }
 
   // It changes nobody else's entry, and nobody else sees a write to a copy-on-write page.
   claim every other: Place {

@@ -61,7 +61,7 @@ fn help_dialog(edit app: App) {
 
     ui.text(
       "In a table, - is an empty entry. A page is r- (read-only), rw (writable), "
-        + "cow (copy-on-write) or -- (no access)."
+        + "rws (shared-write), cow (copy-on-write) or -- (no access)."
     )
     if ui.is_pressed(:escape, help: "close") or ui.is_pressed(:char('?')) { app.shows_help = false }
     if ui.is_pressed(:char('q'), help: "quit") { ui.quit() }

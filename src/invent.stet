@@ -45,7 +45,9 @@ pub fn from_seed(seed: Int) -> Machine {
     // Shared pages go at a different address in each program, to show that sharing is physical.
     regions.push(shared_region(builder.somewhere(0xa00000), libc, :read_only, "libc code"))
     if position is 1 | 2 {
-      regions.push(shared_region(builder.somewhere(0x600000), buffer, :writable, "shared buffer"))
+      regions.push(
+        shared_region(builder.somewhere(0x600000), buffer, :shared_write, "shared buffer")
+      )
     }
 
     if position == 3 {

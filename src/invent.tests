@@ -26,6 +26,15 @@ test "every seed has the teaching shape, a shared library and buffer, and childr
   }
 }
 
+test "the shared buffer's writers, and nobody else, have it shared-write" (seed: Int) {
+  mappings = from_seed(seed).mappings.values()
+  expect mappings.any(mapping => mapping.access is :shared_write)
+  for mapping in mappings {
+    writes_buffer = mapping.label == "shared buffer" and mapping.access is not :read_only
+    expect (mapping.access is :shared_write) == writes_buffer
+  }
+}
+
 test "an invented machine can be printed and loaded" (seed: Int) {
   invented = from_seed(seed)
   expect snapshot.parse(snapshot.format(invented)) == invented

@@ -7,6 +7,7 @@ const widest_box = 34
 table access_mark(access: Access) -> Str {
   :read_only     => "r-"
   :writable      => "rw"
+  :shared_write  => "rws"
   :copy_on_write => "cow"
   :no_access     => "--"
 }

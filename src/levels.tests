@@ -27,6 +27,7 @@ fn load(shape: Shape, lines: [Mapped]) -> App {
 table legend(access: Access) -> Str {
   :read_only     => "r-"
   :writable      => "rw"
+  :shared_write  => "rws"
   :copy_on_write => "cow"
   :no_access     => "--"
 }

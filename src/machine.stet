@@ -10,6 +10,7 @@ pub type PageCount = Int where 1 <= it <= 65_536
 pub table Access | word: Str {
   read_only      | "read-only"
   writable       | "writable"
+  shared_write   | "shared-write"
   copy_on_write  | "copy-on-write"
   no_access      | "no-access"
 }
@@ -31,6 +32,7 @@ pub table Refusal | message: Str {
   no_page         | "the machine has no such physical page"
   already_mapped  | "the process maps that address already"
   mixed_writes    | "a physical page can't be both writable and copy-on-write"
+  mixed_sharing   | "a physical page can't be both shared-write and copy-on-write"
 }
 
 // Tables are mostly empty, so only the entries in use are stored, each under its place. `tables`
@@ -61,7 +63,9 @@ pub type Machine {
 
 // Whether a write through one entry would change what another holds as its private copy.
 pub spec fn overwrites(writer: Mapping, holder: Mapping) -> Bool {
-  writer.page == holder.page and writer.access is :writable and holder.access is :copy_on_write
+  writer.page == holder.page
+    and writer.access is :writable | :shared_write
+    and holder.access is :copy_on_write
 }
 
 spec fn lists_accesses(accesses: Set<(Page, Access)>, mappings: Map<Place, Mapping>) -> Bool {
@@ -79,11 +83,13 @@ fn accesses_of(mappings: Map<Place, Mapping>) -> Set<(Page, Access)> {
   accesses
 }
 
-// The access that may not share a page with this one.
-table rival(access: Access) -> Access? {
-  :writable                => :copy_on_write
-  :copy_on_write           => :writable
-  :read_only or :no_access => none
+// Why one page can't be mapped in both of these ways.
+table clash(first: Access, second: Access) -> Refusal? {
+  :writable      | :copy_on_write => :mixed_writes
+  :copy_on_write | :writable      => :mixed_writes
+  :shared_write  | :copy_on_write => :mixed_sharing
+  :copy_on_write | :shared_write  => :mixed_sharing
+  _              | _              => none
 }
 
 // Pages are shown in hex, so that they can be recognized in a physical address.
@@ -150,8 +156,10 @@ pub fn Machine.map(edit self, place: Place, take mapping: Mapping) {
   if not @names.has(place.pid) { fail Refusal.no_process }
   if mapping.page >= @page_count { fail Refusal.no_page }
   if @mappings.has(place) { fail Refusal.already_mapped }
-  if rival(mapping.access) is some(access) and @accesses.has((mapping.page, access)) {
-    fail Refusal.mixed_writes
+  for access in Access.all {
+    if clash(mapping.access, access) is some(refusal) and @accesses.has((mapping.page, access)) {
+      fail refusal
+    }
   }
 
   for level in 0..place.route.size - 1 {

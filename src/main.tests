@@ -86,6 +86,35 @@ test "a snapshot is printed as it was written, or else refused whole" {
   expect main() == 0 and Stdout.out.utf8_lossy() == every_kind_of_line
 }
 
+test "a page can't be both shared-write and copy-on-write" {
+  run_as_written()
+  (first, second) = each(("shared-write", "copy-on-write"), ("copy-on-write", "shared-write"))
+  Env.arguments = ["m.txt"]
+  Fs.files["m.txt"] =
+    concat(["levels 2 2\noffset 4\npages 1\nprocess 1 a\n0 0 {first}\n16 0 {second}"])
+  expect main() == 1
+  expect Log.lines
+    == ["pagetables: line 6: a physical page can't be both shared-write and copy-on-write"]
+}
+
+const written_both_ways = """
+  levels 2 2
+  offset 4
+  pages 1
+
+  process 1 a
+    0x00 0x00 shared-write  buffer
+    0x10 0x00 writable
+
+  """
+
+test "a page can be both shared-write and writable, and each word is printed back" {
+  run_as_written()
+  Env.arguments = ["m.txt", "--print"]
+  Fs.files["m.txt"] = copy written_both_ways.bytes
+  expect main() == 0 and Stdout.out.utf8_lossy() == written_both_ways
+}
+
 test "a snapshot that's wrong or missing is reported" {
   run_as_written()
   Env.arguments = ["m.txt"]

@@ -27,7 +27,7 @@ fn Model.forecast(self, row: Row) -> Str {
   match row.access {
     :no_access => "faults: the entry allows no access at all."
     :read_only => "faults: the entry is read-only."
-    :writable => "succeeds: the entry allows it."
+    :writable | :shared_write => "succeeds: the entry allows it."
     :copy_on_write if @mappers(row.page).size == 1 =>
       "succeeds: no other entry maps the page, so there's no need for a copy."
     :copy_on_write if @free_pages().is_empty() =>
@@ -40,7 +40,7 @@ fn Model.forecast(self, row: Row) -> Str {
 fn Model.write(edit self, at: Size) -> Text {
   row = @rows[at]
   if @forecast(row).starts_with("faults") { return "The write faulted, and changed nothing." }
-  if row.access is :writable {
+  if row.access is :writable | :shared_write {
     return "Wrote to page 0x0{row.page}. The tables are unchanged."
   }
 

@@ -25,9 +25,10 @@ pub fn place_of(pid: Pid, number: Size) -> Place {
   at(pid, [number / 4, number / 2 % 2, number % 2])
 }
 
-// Whether one page would be both writable and copy-on-write, which a machine refuses.
+// Whether one page would be both written in place and copy-on-write, which a machine refuses.
 pub fn are_mixed(a: Access, b: Access) -> Bool {
-  (a, b) is (:writable, :copy_on_write) | (:copy_on_write, :writable)
+  (a, b) is (:writable | :shared_write, :copy_on_write)
+    | (:copy_on_write, :writable | :shared_write)
 }
 
 // Returns the machine, and the plain list of what it maps.
@@ -36,11 +37,14 @@ pub fn build(rows: [Row]) -> (Machine, List<Row>) {
   for row in rows {
     if kept.any(other => other.pid == row.pid and other.number == row.number) { continue }
     place = place_of(row.pid, row.number)
-    if kept.any(other => other.page == row.page and are_mixed(other.access, row.access)) {
-      expect machine.map(place, to(row.page, row.access)) fails :mixed_writes
-    } else {
+    rivals = kept.filter(other => other.page == row.page and are_mixed(other.access, row.access))
+    if rivals.is_empty() {
       machine.map(place, to(row.page, row.access))
       kept.push(row)
+    } else if row.access is :writable or rivals.any(other => other.access is :writable) {
+      expect machine.map(place, to(row.page, row.access)) fails :mixed_writes
+    } else {
+      expect machine.map(place, to(row.page, row.access)) fails :mixed_sharing
     }
   }
 

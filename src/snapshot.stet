@@ -84,7 +84,7 @@ fn add_mapping(edit machine: Machine, pid: Pid, line: Line) {
 
   page = parse_number(page_word) else fail line.invalid("expected a physical page, such as 0x1f")
   access = Access.all.first_where(access => access.word == access_word)
-    else fail line.invalid("expected read-only, writable, copy-on-write or no-access")
+    else fail line.invalid("expected read-only, writable, shared-write, copy-on-write or no-access")
 
   place = Place { pid, route: machine.shape.route(address) }
   machine.map(place, Mapping { page, access, label: line.words[3..].join(" ") }) catch e {

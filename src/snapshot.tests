@@ -40,7 +40,7 @@ test "a wrong line is refused, with its number and the reason" {
     ("0x11 1 writable", "the address isn't at the start of a page"),
     ("0x10 one writable", "expected a physical page, such as 0x1f"),
     ("0x10 8 writable", "the machine has no such physical page"),
-    ("0x10 1 rw", "expected read-only, writable, copy-on-write or no-access"),
+    ("0x10 1 rw", "expected read-only, writable, shared-write, copy-on-write or no-access"),
     ("0 1 writable", "the process maps that address already"),
   )
   expect complaint("{header}process 1 a\n0 0 writable\n{line}") == "6: {reason}"
