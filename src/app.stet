@@ -4,7 +4,11 @@ import ./machine { Access, Entry, Machine, Page, Pid, Place }
 import ./prefix { Radix }
 import ./words
 
-pub type Screen = overview | tables(Descent) | page(page: Page, row: Size)
+pub type Screen =
+  | overview
+  | tables(Descent)
+  | page(page: Page, row: Size)
+  | mappings(pid: Pid, row: Size)
 
 // The overview's two lists. Each one's control on the screen has its name.
 pub type Pane = processes | pages
@@ -73,6 +77,18 @@ fn App.open_page_from(edit self, place: Place) {
 
 pub fn App.select_mapper(edit self, row: Size) {
   if @screen is :page(page, _) { @screen = :page(page, row) }
+}
+
+pub fn App.open_mappings(edit self, pid: Pid) { @open(:mappings(pid, 0)) }
+
+pub fn App.select_mapping(edit self, row: Size) {
+  if @screen is :mappings(pid, _) { @screen = :mappings(pid, row) }
+}
+
+// Opens the tables at this entry, with the first address of its page typed in full.
+pub fn App.open_address(edit self, place: Place) {
+  address = @machine.shape.address(place.route)
+  @open(:tables(Descent.of_address(@machine, place.pid, :hex, address)))
 }
 
 pub fn App.switch_radix(edit self) {

@@ -10,6 +10,7 @@ const key_guide: List<(Text, Text)> = [
   ("n", "move to the next entry that's in use"),
   ("→ enter", "go down a level, and from the last one to the page"),
   ("←", "go up a level"),
+  ("l", "list the process's mappings"),
   ("w", "write to the page"),
   ("k", "end the selected process"),
   ("u", "undo a write, or the end of a process"),
@@ -22,12 +23,19 @@ const key_guide: List<(Text, Text)> = [
 fn key_hints(app: App) -> List<(Text, Text)> {
   match app.screen {
     :overview if app.pane is :pages => [("arrows", "move"), ("enter", "open"), ("tab", "processes")]
-    :overview => [("↑↓", "move"), ("enter", "tables"), ("k", "end process"), ("tab", "pages")]
+    :overview => [
+      ("↑↓", "move"),
+      ("enter", "tables"),
+      ("l", "list"),
+      ("k", "end process"),
+      ("tab", "pages"),
+    ]
     :tables(descent) if descent.lookup(app.machine) is :page(_) => [
       ("enter", "who maps it"),
       ("w", "write"),
       ("←", "up"),
       ("x", "clear"),
+      ("l", "list"),
       ("esc", "back"),
     ]
     :tables(_) => [
@@ -35,9 +43,11 @@ fn key_hints(app: App) -> List<(Text, Text)> {
       ("arrows", "choose"),
       ("tab", if app.radix is :hex { "binary" } else { "hex" }),
       ("x", "clear"),
+      ("l", "list"),
       ("esc", "back"),
     ]
     :page(_, _) => [("↑↓", "move"), ("enter", "its tables"), ("w", "write"), ("esc", "back")]
+    :mappings(_, _) => [("↑↓", "move"), ("enter", "tables"), ("w", "write"), ("esc", "back")]
   }
 }
 

@@ -217,3 +217,13 @@ pub fn Machine.look_up(self, place: Place) -> Lookup {
 
   :table
 }
+
+// Every entry through which this process maps a page, by rising address.
+pub fn Machine.places_of(self, pid: Pid) -> List<Place> {
+  claim every place in result { place.pid == pid and @mappings.has(place) }
+  claim every place, _ in @mappings { place.pid != pid or result.has(place) }
+  claim result.size == @mappings.count((place, _) => place.pid == pid)
+
+  places = @mappings.filter((place, _) => place.pid == pid).keys()
+  places.sorted_by(place => place.route[..])
+}

@@ -1,8 +1,8 @@
-// A student writes, ends processes and undoes, by keys. After each step, the overview and every
-// physical page's screen have to agree with a plain list of mappings.
+// A student writes, ends processes and undoes, by keys. After each step, the overview, every
+// physical page's screen and every list of mappings have to agree with a plain list of mappings.
 import ./app { App }
 import ./samples { Row, build }
-import ./screens { Student, dialog_text, down, one_line, right }
+import ./screens { Student, dialog_text, down, list_rows, one_line, right }
 
 const home = "\x1b[H"
 const all_pages = [0, 1, 2, 3]
@@ -11,6 +11,10 @@ data Model { pids: List<Int>, rows: List<Row> }
 
 fn Model.mappers(self, page: Int) -> List<Row> {
   @rows.filter(row => row.page == page).sorted_by(row => (row.pid, row.number))
+}
+
+fn Model.rows_of(self, pid: Int) -> List<Row> {
+  @rows.filter(row => row.pid == pid).sorted_by(row => row.number)
 }
 
 fn Model.free_pages(self) -> List<Int> { all_pages.filter(page => @mappers(page).is_empty()) }
@@ -35,6 +39,8 @@ fn Model.forecast(self, row: Row) -> Str {
     :copy_on_write => "copies the page: another entry maps it, so the writer gets its own."
   }
 }
+
+fn Model.outcome(self, row: Row) -> Str { @forecast(row).cut(' ').0.trim_suffix(":") }
 
 // Returns what the student is told afterward.
 fn Model.write(edit self, at: Size) -> Text {
@@ -68,13 +74,6 @@ fn Student.select(edit self, list: Str, row: Size) -> Text {
   @press(home + (if list == "pages" { right } else { down }).repeat(row))
 }
 
-// The rows of the list at the left of the screen, below its titles.
-fn list_rows(screen: Str) -> List<Text> {
-  boxed = screen.lines().filter(line => line.starts_with("│"))
-  rows = boxed[1..].map(line => one_line(line.trim_prefix("│").cut_text("│").0))
-  rows.filter(row => not row.is_empty())
-}
-
 fn check_overview(edit student: Student, model: Model, row: Size) {
   screen = student.select("processes", row)
   expect screen.contains("In use: {amount(4 - model.free_pages().size)} of 4 pages (64 B).")
@@ -104,8 +103,7 @@ fn check_page(edit student: Student, model: Model, page: Int) {
   mappers = model.mappers(page)
   expect list_rows(screen) == mappers.map(row => {
     read = if row.access is :no_access { "faults" } else { "succeeds" }
-    write = model.forecast(row).cut(' ').0.trim_suffix(":")
-    "{row.pid} p{row.pid} 0x{row.number}0 {row.access.word} {read} {write}"
+    "{row.pid} p{row.pid} 0x{row.number}0 {row.access.word} {read} {model.outcome(row)}"
   })
 
   entries = mappers.size.with_noun("entry", "entries")
@@ -114,18 +112,27 @@ fn check_page(edit student: Student, model: Model, page: Int) {
   expect screen.contains("Page 0x0{page} is {if mappers.is_empty() { "free" } else { summary }}")
 }
 
-// Goes to a screen where `w` writes through this entry.
-fn Student.go_to(edit self, model: Model, row: Row, way: Way) -> Text {
-  if way is :by_address {
-    _ = @select("processes", model.pids.find(row.pid) else panic("it's running"))
-    return @press("{row.number}0")
-  }
-
-  _ = @select("pages", row.page)
-  @press("\r" + down.repeat(model.mappers(row.page).find(row) else panic("it's a mapper")))
+fn check_mappings(edit student: Student, model: Model, position: Size) {
+  _ = student.select("processes", position)
+  expect list_rows(student.press("l")) == model.rows_of(model.pids[position]).map(row => {
+    others = model.mappers(row.page).size - 1
+    "0x{row.number}0 0x0{row.page} {row.access.word} {others} {model.outcome(row)}"
+  })
 }
 
-type Way = by_address | by_page
+// Goes to a screen where `w` writes through this entry.
+fn Student.go_to(edit self, model: Model, row: Row, way: Way) -> Text {
+  if way is :by_page {
+    _ = @select("pages", row.page)
+    return @press("\r" + down.repeat(model.mappers(row.page).find(row) else panic("it's a mapper")))
+  }
+
+  _ = @select("processes", model.pids.find(row.pid) else panic("it's running"))
+  if way is :by_address { return @press("{row.number}0") }
+  @press("l" + down.repeat(model.rows_of(row.pid).find(row) else panic("it's listed")))
+}
+
+type Way = by_address | by_page | by_list
 type Step = write(u8, Way) | end(u8) | undo
 type Rows = List<Row> where it.size <= 12
 
@@ -175,5 +182,6 @@ test "the screens agree with a plain list through writes, endings and undos" (
 
     check_overview(edit student, model, number % max(model.pids.size, 1))
     for page in all_pages { check_page(edit student, model, page) }
+    for position in 0..model.pids.size { check_mappings(edit student, model, position) }
   }
 }

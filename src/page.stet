@@ -45,10 +45,8 @@ fn mapper_cell(machine: Machine, place: Place, column: Size) {
     2 => ui.label(machine.shape.address_text(machine.shape.address(place.route)))
     3 => ui.label(mapping.label)
     4 => ui.label(mapping.access.word)
-    else => {
-      outcome = machine.verdict(place, if column == 5 { :read } else { :write }).outcome
-      ui.label(outcome.name, style: outcome_style(outcome))
-    }
+    5 => outcome_label(machine, place, :read)
+    else => outcome_label(machine, place, :write)
   }
 }
 

@@ -53,3 +53,10 @@ pub fn dialog_text(screen: Str) -> Text {
 
   inside.join("").words().list().join(" ")
 }
+
+// The rows of the list at the left of the screen, below its titles.
+pub fn list_rows(screen: Str) -> List<Text> {
+  boxed = screen.lines().filter(line => line.starts_with("│"))
+  rows = boxed[1..].map(line => one_line(line.trim_prefix("│").cut_text("│").0))
+  rows.filter(row => not row.is_empty())
+}

@@ -26,6 +26,16 @@ pub fn Machine.mappers(self, page: Page) -> List<Place> {
   places.sorted_by(place => (place.pid, place.route[..]))
 }
 
+// How many other entries map the page that this one does. They may be in the same process's tables.
+pub fn Machine.other_mappers(self, place: Place) -> Size {
+  require @mappings.has(place)
+
+  claim result == @mappers(@mappings[place].page).size - 1
+
+  page = @mappings[place].page
+  @mappings.count((_, mapping) => mapping.page == page) - 1
+}
+
 // The users of each physical page, by its number.
 pub fn Machine.users(self) -> List<Users> {
   claim result.size == @page_count

@@ -1,5 +1,5 @@
 // What every screen has in common. Each screen, with its keys, is a part of this module.
-part help, levels, overview, page, ruler, tables
+part help, levels, mappings, overview, page, ruler, tables
 
 import extra/term_ui as ui
 import extra/tui { Color, Frame, Run, Style }
@@ -35,6 +35,7 @@ pub fn show(edit app: App) {
     :overview => overview(edit app)
     :tables(descent) => tables_screen(edit app, descent)
     :page(page, row) => page_screen(edit app, page, row)
+    :mappings(pid, row) => mappings_screen(edit app, pid, row)
   }
 
   if ui.is_pressed(:escape) { app.go_back() }
@@ -59,12 +60,20 @@ fn title_bar(app: App) {
 
 // Says what a read and a write through this entry would do, and why.
 fn verdict_lines(machine: Machine, place: Place) {
-  for operation in Operation.all {
-    verdict = machine.verdict(place, operation)
-    ui.styled_text([
-      Run { text: "A {operation.name} " },
-      Run { text: words.outcome(verdict.outcome), style: outcome_style(verdict.outcome) },
-      Run { text: ": {words.reason(verdict)}" },
-    ])
-  }
+  for operation in Operation.all { verdict_line(machine, place, operation) }
+}
+
+fn verdict_line(machine: Machine, place: Place, operation: Operation) {
+  verdict = machine.verdict(place, operation)
+  ui.styled_text([
+    Run { text: "A {operation.name} " },
+    Run { text: words.outcome(verdict.outcome), style: outcome_style(verdict.outcome) },
+    Run { text: ": {words.reason(verdict)}" },
+  ])
+}
+
+// The same in one word, for a list.
+fn outcome_label(machine: Machine, place: Place, operation: Operation) {
+  outcome = machine.verdict(place, operation).outcome
+  ui.label(outcome.name, style: outcome_style(outcome))
 }

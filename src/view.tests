@@ -3,12 +3,12 @@ import ./screens { Student, after, after_loading, down, fork_app, left, right, s
 import ./snapshot
 
 test "every screen's keys fit, down to the last" {
-  keys = each("", "\t", "\r", "\r\t", "05a7", "05a7\r")
+  keys = each("", "\t", "\r", "\r\t", "05a7", "05a7\r", "l")
   expect after(keys).ends_with("? help q quit")
 }
 
 test "help opens over any screen, and closes again" {
-  keys = each("", "05", "05a7\r")
+  keys = each("", "05", "05a7\r", "l")
   expect after("{keys}?").contains("start the address again")
   expect after("{keys}?\x1b") == after(keys)
 }
@@ -89,6 +89,13 @@ test "every explanation is whole at 80 by 24, whatever the names and numbers" (
   expect shows(listed, "and counts once in the total.")
   expect shows(listed, "(pid {pid}) A read succeeds")
   expect shows(listed, "A write ") and shows(listed, ". ↑↓ move")
+
+  own_list = student.press("ml")
+  expect shows(own_list, "(pid {pid}) has 1 mapping.")
+  expect shows(own_list, "│ {shape.address_text(0)} x")
+  expect shows(own_list, "0x{page.hex(2)} copy-on-write {pids.size - 1} ")
+  expect ["succeeds", "copies", "faults"].any(outcome => shows(own_list, "{outcome} │"))
+  expect shows(own_list, "A write ") and shows(own_list, ". ↑↓ move")
 }
 
 const all_keys: List<Text> = [
@@ -110,6 +117,7 @@ const all_keys: List<Text> = [
   "fff",
   "x",
   "n",
+  "l",
   "w",
   "k\r",
   "k",

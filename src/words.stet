@@ -49,6 +49,12 @@ pub fn process_summary(machine: Machine, pid: Pid) -> Text {
     + "{page_amount(machine, machine.freed_by(pid).size)}."
 }
 
+pub fn mappings_heading(machine: Machine, pid: Pid, count: Size) -> Text {
+  title = process_title(machine, pid)
+  if count == 0 { return "{title} maps nothing." }
+  "{title} has {count.with_noun("mapping", "mappings")}."
+}
+
 pub fn page_heading(shape: Shape, page: Page) -> Text {
   "Physical page {page_text(page)}, at "
     + "{physical_text(shape, page, 0)}-{physical_text(shape, page, shape.page_bytes() - 1)}"
