@@ -1,5 +1,5 @@
 // A snapshot of a machine: its processes, their tables, and the physical pages that those lead to.
-part access, sharing
+part access, fork, sharing
 
 import ./shape { Route, Shape }
 

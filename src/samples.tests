@@ -32,8 +32,8 @@ pub fn are_mixed(a: Access, b: Access) -> Bool {
 }
 
 // Returns the machine, and the plain list of what it maps.
-pub fn build(rows: [Row]) -> (Machine, List<Row>) {
-  var machine = three_processes(), kept = List<Row>()
+pub fn build(rows: [Row], page_count: PageCount = 4) -> (Machine, List<Row>) {
+  var machine = three_processes(page_count), kept = List<Row>()
   for row in rows {
     if kept.any(other => other.pid == row.pid and other.number == row.number) { continue }
     place = place_of(row.pid, row.number)
