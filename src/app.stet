@@ -36,7 +36,8 @@ pub data App {
   process_row: Size = 0,
   page_cursor: Page = 0,
   radix: Radix = :hex,
-  to_end: Pid? = none,  // the process that the student is being asked about
+  to_end: Pid? = none,          // the process that the student is being asked about
+  to_fork: (Pid, Pid)? = none,  // the same for a fork, with the pid that its child would have
   shows_help: Bool = false,
   history: List<Checkpoint> = [],
   notice: Text = "",  // what the last key did, or why it did nothing
@@ -241,4 +242,23 @@ pub fn App.end_process(edit self, pid: Pid) {
   @checkpoint()
   freed = @machine.edit_value(machine => machine.end_process(pid))
   @notice = "Ended pid {pid}, and freed {words.page_amount(@machine, freed.size)}. u undoes it."
+}
+
+pub fn App.ask_to_fork(edit self, selected: Pid?) {
+  parent = selected else return @notice.add("There's no process to fork.")
+  child = @machine.next_pid()
+    else return @notice.add("No fork: the child's pid would be larger than a snapshot can hold.")
+  @to_fork = (parent, child)
+}
+
+pub fn App.fork(edit self, parent: Pid, child: Pid) {
+  require @machine.names.has(parent), not @machine.names.has(child)
+
+  @to_fork = none
+  @checkpoint()
+  @machine.edit_value(machine => machine.fork(parent, child))
+  @go_to_overview()
+  @pane = :processes
+  @process_row = @machine.names.position(child) else panic("the child is running")
+  @notice = "Forked pid {parent} into pid {child}. u undoes it."
 }

@@ -12,8 +12,9 @@ const key_guide: List<(Text, Text)> = [
   ("←", "go up a level"),
   ("l", "list the process's mappings"),
   ("w", "write to the page"),
+  ("+", "fork the selected process, or the one that's listed"),
   ("k", "end the selected process"),
-  ("u", "undo a write, or the end of a process"),
+  ("u", "undo a write, a fork or the end of a process"),
   ("esc", "go back a screen"),
   ("m", "go back to the whole machine"),
   ("q", "quit"),
@@ -27,7 +28,8 @@ fn key_hints(app: App) -> List<(Text, Text)> {
       ("↑↓", "move"),
       ("enter", "tables"),
       ("l", "list"),
-      ("k", "end process"),
+      ("+", "fork"),
+      ("k", "end"),
       ("tab", "pages"),
     ]
     :tables(descent) if descent.lookup(app.machine) is :page(_) => [
@@ -47,7 +49,13 @@ fn key_hints(app: App) -> List<(Text, Text)> {
       ("esc", "back"),
     ]
     :page(_, _) => [("↑↓", "move"), ("enter", "its tables"), ("w", "write"), ("esc", "back")]
-    :mappings(_, _) => [("↑↓", "move"), ("enter", "tables"), ("w", "write"), ("esc", "back")]
+    :mappings(_, _) => [
+      ("↑↓", "move"),
+      ("enter", "tables"),
+      ("w", "write"),
+      ("+", "fork"),
+      ("esc", "back"),
+    ]
   }
 }
 

@@ -32,6 +32,8 @@ fn mappings_screen(edit app: App, pid: Pid, row: Size) {
       if ui.is_pressed(:char('w')) { app.write(place) }
     }
   })
+
+  if ui.is_pressed(:char('+')) { app.ask_to_fork(pid) }
 }
 
 fn mapping_cell(machine: Machine, place: Place, column: Size) {

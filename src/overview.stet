@@ -80,6 +80,7 @@ fn process_list(edit app: App) {
   if ui.is_pressed(:enter) { app.open_selected_process() }
   if ui.is_pressed(:right) { ui.focus("pages") }
   if ui.is_pressed(:char('l')) and app.selected_pid() is some(pid) { app.open_mappings(pid) }
+  if ui.is_pressed(:char('+')) { app.ask_to_fork(app.selected_pid()) }
   if ui.is_pressed(:char('k')) { app.to_end = app.selected_pid() }
   address_keys(edit app)
 }

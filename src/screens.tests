@@ -41,12 +41,15 @@ pub fn after_loading(text: Str, keys: Str) -> Text {
   one_line(screen_of(App.new(snapshot.parse(text), "snapshot"), keys))
 }
 
-// The words in the dialog that asks about ending a process, without its keys or what's behind it.
+// The words in the dialog that asks about an ending or a fork, without its keys or what's behind
+// it.
 pub fn dialog_text(screen: Str) -> Text {
   lines = screen.lines()
-  top = lines.find_where(line => line.contains("╭ End ")) else panic("no dialog is open")
-  keys = lines.find_where(line => line.contains("enter end it")) else panic("the dialog is cut off")
-  first = lines[top].cut_text("╭ End ").0.char_count() + 1
+  verb = if screen.contains("╭ Fork ") { "Fork" } else { "End" }
+  top = lines.find_where(line => line.contains("╭ {verb} ")) else panic("no dialog is open")
+  keys = lines.find_where(line => line.contains("enter {verb.lower_ascii()} it"))
+    else panic("the dialog is cut off")
+  first = lines[top].cut_text("╭ {verb} ").0.char_count() + 1
   inside = lines[top + 1..keys].map(line => {
     line.char_list()[first..].map(char => "{char}").join("").cut_text("│").0 + " "
   })

@@ -1,5 +1,5 @@
 // What every screen has in common. Each screen, with its keys, is a part of this module.
-part help, levels, mappings, overview, page, ruler, tables
+part forking, help, levels, mappings, overview, page, ruler, tables
 
 import extra/term_ui as ui
 import extra/tui { Color, Frame, Run, Style }
@@ -48,6 +48,7 @@ pub fn show(edit app: App) {
 
   if ui.is_pressed(:char('q')) { ui.quit() }
   if app.notice.is_empty() { key_line(app) } else { ui.label(" {app.notice}", style: caution) }
+  if app.to_fork is some((parent, child)) { fork_dialog(edit app, parent, child) }
   if app.shows_help { help_dialog(edit app) }
 }
 

@@ -2,7 +2,7 @@
 import printf
 import extra/tui
 import ./descent { Descent }
-import ./machine { Machine, Mapping, Outcome, Page, Pid, Verdict, page_text }
+import ./machine { ForkPlan, Machine, Mapping, Outcome, Page, Pid, Verdict, page_text }
 import ./prefix { Prefix }
 import ./shape { Shape }
 
@@ -181,4 +181,21 @@ pub fn would_keep(machine: Machine, pid: Pid) -> Text {
   users = machine.users()
   kept = machine.pages_of(pid).keys().filter(page => users[page] is :several)
   "It keeps what another process maps too,\n{page_list(machine, kept.sorted())}"
+}
+
+pub fn would_copy(child: Pid, plan: ForkPlan) -> Text {
+  "The child would be pid {child}.\n"
+    + "It gets a copy of {plan.tables.with_noun("table", "tables")}, but of no page."
+}
+
+pub fn would_mark(plan: ForkPlan) -> Text {
+  "{plan.turned.with_noun("entry turns", "entries turn")} copy-on-write.\n"
+    + "{plan.shared.with_noun("entry stays", "entries stay")} shared for writing.\n"
+    + "{plan.others.with_noun("other entry doesn't", "other entries don't")} change."
+}
+
+pub fn would_need(plan: ForkPlan) -> Text {
+  "To write to all its copy-on-write entries, "
+    + "the child would need {plan.pages_needed.with_noun("page", "pages")}. "
+    + "{plan.pages_free.with_noun("page is", "pages are")} free."
 }

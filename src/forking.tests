@@ -1,0 +1,155 @@
+// The whole lesson, by keys: fork, write, end.
+import ./invent
+import ./screens { Student, after, after_loading, dialog_text, down, fork_app, list_rows, one_line }
+import ./screens { right, screen_of, up }
+import ./snapshot
+
+const warning = "Too few pages are free, so some writes would fault."
+
+fn student_with(text: Str) -> Student { Student.new(App.new(snapshot.parse(text), "")) }
+
+test "+ asks first, on the list of processes or of mappings" {
+  keys = each("", "l", "05a7l{down}")
+  screen = screen_of(fork_app(), "{keys}+")
+  expect screen.contains("Fork shell (pid 1)?")
+  expect dialog_text(screen)
+    == "The child would be pid 4. It gets a copy of 7 tables, but of no page. "
+      + "1 entry turns copy-on-write. 0 entries stay shared for writing. 3 other entries don't change. "
+      + "To write to all its copy-on-write entries, the child would need 2 pages. 1 page is free. "
+      + warning
+
+  expect after("{keys}+\x1b") == after(keys)
+  expect after("{keys}+\x1bu").contains("There's nothing to undo.")
+  expect after("{keys}+05lwmuk+") == after("{keys}+")
+}
+
+test "q quits while it asks about a fork" {
+  var student = Student.new(fork_app())
+  expect student.press(each("+", "l+")).contains("q quit")
+  _ = student.press("q")
+  expect student.session.has_quit()
+}
+
+test "+ does nothing on the other screens" {
+  keys = each("\t", "05a7", "05a7\r")
+  expect after("{keys}+") == after(keys)
+}
+
+test "a fork shows the overview, with the child last and selected" {
+  // The last of these comes from the map of pages, which then has the focus.
+  keys = each("", "l", "\t{right}\r\rl")
+  screen = screen_of(fork_app(), "{keys}+\r")
+  expect list_rows(screen)
+    == ["1 shell 4 4 0", "2 shell child 4 3 1", "3 editor 3 1 2", "4 shell child 4 4 0"]
+  expect screen.contains("In use: 7 pages") and screen.contains("The tables hold 15 mappings")
+  expect screen.contains("shell child (pid 4) maps") and screen.contains("Forked pid 1 into pid 4.")
+  expect after("{keys}+\r\x1bl").contains("shell child (pid 4) has 4 mappings.")
+
+  expect after("{keys}+\ru ") == after(keys)
+  expect after("{keys}+\rum") == after("{keys}m")
+}
+
+test "the list's + forks the process that's listed, and not the one that's selected" {
+  expect after("8000\r{down}{down}\rl+\r").contains("editor child (pid 4) maps 3 pages")
+}
+
+test "parent and child come apart, and two undos bring them back" {
+  var student = Student.new(fork_app())
+  expect list_rows(student.press("+\rl")) == [
+    "0x0400 shell code 0x01 read-only 2 faults",
+    "0x0500 globals 0x04 copy-on-write 2 copies",
+    "0x8000 libc code 0x02 read-only 3 faults",
+    "0xff00 stack 0x06 copy-on-write 1 copies",
+  ]
+
+  written = list_rows(student.press("{down.repeat(3)}w"))
+  expect written[3] == "0xff00 stack 0x07 writable 0 succeeds"
+  expect written[1] == "0x0500 globals 0x04 copy-on-write 2 faults"
+
+  tables = student.press("\r")
+  expect tables.contains("in shell child (pid 4)") and tables.contains("0xff00 → physical 0x0700")
+  expect list_rows(student.press("m{up.repeat(3)}l"))[3]
+    == "0xff00 stack 0x06 copy-on-write 0 succeeds"
+
+  expect one_line(student.press("uu ")) == after("")
+  expect list_rows(student.press("l"))[3] == "0xff00 stack 0x06 writable 0 succeeds"
+}
+
+test "ending the child frees nothing, and leaves the parent's stack copy-on-write" {
+  var student = Student.new(fork_app())
+  expect student.press("+\rk\r").contains("Ended pid 4, and freed 0 pages")
+  expect list_rows(student.press("{up}{up}l"))[3] == "0xff00 stack 0x06 copy-on-write 0 succeeds"
+  expect list_rows(student.press("{down.repeat(3)}w"))[3] == "0xff00 stack 0x06 writable 0 succeeds"
+  expect student.press("+").contains("The child would be pid 4.")
+}
+
+const full_machine = """
+  levels 2 2
+  offset 4
+  pages 4
+  process 5 a
+    0x00 0 shared-write
+    0x10 1 writable
+    0x20 2 writable
+    0x30 2 writable
+    0x40 3 writable
+  process 2 b
+    0x00 1 read-only
+  """
+
+test "a full machine can fork, and what was shared stays shared" {
+  var student = student_with(full_machine)
+  expect dialog_text(student.press("+"))
+    == "The child would be pid 6. It gets a copy of 3 tables, but of no page. "
+      + "1 entry turns copy-on-write. 4 entries stay shared for writing. 0 other entries don't change. "
+      + "To write to all its copy-on-write entries, the child would need 1 page. 0 pages are free. "
+      + warning
+
+  expect list_rows(student.press("\r")) == ["5 a 4 4 0", "2 b 1 1 0", "6 a child 4 4 0"]
+  expect list_rows(student.press(each("l", "{up}{up}l"))) == [
+    "0x00 0x00 shared-write 1 succeeds",
+    "0x10 0x01 writable 2 succeeds",
+    "0x20 0x02 writable 3 succeeds",
+    "0x30 0x02 writable 3 succeeds",
+    "0x40 0x03 copy-on-write 1 faults",
+  ]
+
+  expect student.press("w").contains("Wrote to page 0x00. The tables are unchanged.")
+  expect list_rows(student.press("u")) == ["5 a 4 1 3", "2 b 1 1 0"]
+}
+
+test "an invented buffer stays shared through a fork, even with nobody else left to map it" {
+  var student = Student.new(App.new(invent.from_seed(7), ""))
+  rows = list_rows(student.press(""))
+  server = rows.find_where(row => row.starts_with("12 server")) else panic("it's running")
+  expect dialog_text(student.press("{down.repeat(server)}+"))
+    == "The child would be pid 33. It gets a copy of 15 tables, but of no page. "
+      + "4 entries turn copy-on-write. 2 entries stay shared for writing. 8 other entries don't change. "
+      + "To write to all its copy-on-write entries, the child would need 5 pages. 17 pages are free."
+
+  _ = student.press("\x1b{down}")
+  for pid in [14, 22, 26, 32] { expect student.press("k\r").contains("Ended pid {pid},") }
+  expect student.press("+\r").contains("Forked pid 12 into pid 13.")
+  listed = list_rows(student.press(each("l", "{up}l")))
+  expect listed.has("0x60b000 shared buffer 0x33 shared-write 1 succeeds")
+}
+
+test "a process that maps nothing can fork, and with no process there's nothing to fork" {
+  var student = student_with("levels 2 2\noffset 4\npages 1\nprocess 9 idle")
+  expect dialog_text(student.press(each("+", "l+")))
+    == "The child would be pid 10. It gets a copy of 1 table, but of no page. "
+      + "0 entries turn copy-on-write. 0 entries stay shared for writing. 0 other entries don't change. "
+      + "To write to all its copy-on-write entries, the child would need 0 pages. 1 page is free."
+
+  expect list_rows(student.press("\r")) == ["9 idle 0 0 0", "10 idle child 0 0 0"]
+  expect student.press("k\rk\r+").lines().last() == " There's no process to fork."
+  expect list_rows(student.press("u")) == ["9 idle 0 0 0"]
+}
+
+test "a fork is refused if a snapshot couldn't hold the child's pid" {
+  text = "levels 2 2\noffset 4\npages 1\nprocess 1 a\n0 0 writable\nprocess {1 << 56} last"
+  keys = each("", "l")
+  expect after_loading(text, "{keys}+").ends_with(" larger than a snapshot can hold.")
+  expect after_loading(text, "{keys}+ ") == after_loading(text, keys)
+  expect after_loading(text, "{keys}+u").ends_with(" There's nothing to undo.")
+}
