@@ -63,6 +63,8 @@ const steps: List<Text> = [
   "w",
   "w",
   "k\r",
+  "l",
+  "+\r",
 ]
 
 test "after undo, keys do what they would have done before the change" (choices: [u8; 12]) {

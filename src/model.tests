@@ -1,13 +1,15 @@
-// A student writes, ends processes and undoes, by keys. After each step, the overview, every
+// A student writes, forks, ends processes and undoes, by keys. After each step, the overview, every
 // physical page's screen and every list of mappings have to agree with a plain list of mappings.
 import ./app { App }
-import ./samples { Row, build }
+import ./machine { Access }
+import ./samples { build }
 import ./screens { Student, dialog_text, down, list_rows, one_line, right }
 
 const home = "\x1b[H"
 const all_pages = [0, 1, 2, 3]
 
-data Model { pids: List<Int>, rows: List<Row> }
+data Row { pid: Int, number: Int, page: Int, access: Access }
+data Model { pids: List<Int>, names: Map<Int, Text>, rows: List<Row> }
 
 fn Model.mappers(self, page: Int) -> List<Row> {
   @rows.filter(row => row.page == page).sorted_by(row => (row.pid, row.number))
@@ -60,6 +62,39 @@ fn Model.write(edit self, at: Size) -> Text {
   }
 }
 
+// Returns what the student is asked beforehand, which is counted from what the fork has done.
+fn Model.fork(edit self, parent: Int) -> Text {
+  before = self
+  child = (@pids.max() else panic("the parent is running")) + 1
+  @pids.push(child)
+  @names[child] = "{@names[parent]} child"
+  for edit row in @rows {
+    if row.pid == parent and row.access is :writable and before.mappers(row.page) == [row] {
+      row.access = :copy_on_write
+    }
+  }
+
+  copied = @rows_of(parent).map(row => Row { ..row, pid: child })
+  @rows.extend(copied)
+
+  // Each of an address's three bits chooses an entry, so its first one or two name a table.
+  tables = 1 + [4, 2].sum(span => Set.of(copied.map(row => row.number / span)).size)
+  turned = @rows_of(parent).count(row => not before.rows.has(row))
+  shared = copied.count(row => row.access is :writable | :shared_write)
+  others = copied.size - turned - shared
+  needed = copied.count(row => row.access is :copy_on_write)
+  free = @free_pages().size
+  "The child would be pid {child}. "
+    + "It gets a copy of {tables.with_noun("table", "tables")}, but of no page. "
+    + "{turned.with_noun("entry turns", "entries turn")} copy-on-write. "
+    + "{shared.with_noun("entry stays", "entries stay")} shared for writing. "
+    + "{others.with_noun("other entry doesn't", "other entries don't")} change. "
+    + "To write to all its copy-on-write entries, "
+    + "the child would need {needed.with_noun("page", "pages")}. "
+    + "{free.with_noun("page is", "pages are")} free."
+    + if needed > free { " Too few pages are free, so some writes would fault." } else { "" }
+}
+
 fn amount(pages: Int) -> Text { "{pages.with_noun("page", "pages")} ({pages * 16} B)" }
 
 fn listed(pages: [Int]) -> Text {
@@ -80,13 +115,13 @@ fn check_overview(edit student: Student, model: Model, row: Size) {
   expect screen.contains("The tables hold {model.rows.size} mapping")
   expect list_rows(screen) == model.pids.map(pid => {
     (own, shared) = model.pages(pid)
-    "{pid} p{pid} {own.size + shared.size} {shared.size} {own.size}"
+    "{pid} {model.names[pid]} {own.size + shared.size} {shared.size} {own.size}"
   })
 
   pid = model.pids.get(row) else return
   (own, shared) = model.pages(pid)
   expect one_line(screen).contains(
-    "p{pid} (pid {pid}) maps {amount(own.size + shared.size)}. "
+    "{model.names[pid]} (pid {pid}) maps {amount(own.size + shared.size)}. "
       + "Ending it would free only what nobody else maps: {amount(own.size)}."
   )
 
@@ -103,7 +138,7 @@ fn check_page(edit student: Student, model: Model, page: Int) {
   mappers = model.mappers(page)
   expect list_rows(screen) == mappers.map(row => {
     read = if row.access is :no_access { "faults" } else { "succeeds" }
-    "{row.pid} p{row.pid} 0x{row.number}0 {row.access.word} {read} {model.outcome(row)}"
+    "{row.pid} {model.names[row.pid]} 0x{row.number}0 {row.access.word} {read} {model.outcome(row)}"
   })
 
   entries = mappers.size.with_noun("entry", "entries")
@@ -134,54 +169,105 @@ fn Student.go_to(edit self, model: Model, row: Row, way: Way) -> Text {
 
 type Way = by_address | by_page | by_list
 type Step = write(u8, Way) | end(u8) | undo
-type Rows = List<Row> where it.size <= 12
+type Rows = List<samples.Row> where it.size <= 12
+
+// The model before each change, and the screen that the change was made on.
+type Past = List<(Model, Text)>
+
+fn take_step(edit student: Student, edit model: Model, edit past: Past, step: Step) {
+  before = model
+  match step {
+    :write(pick, way) if not model.rows.is_empty() => {
+      at = pick % model.rows.size
+      screen = student.go_to(model, model.rows[at], way)
+      expect screen.contains("A write {model.forecast(model.rows[at])}")
+      notice = model.write(at)
+      expect student.press("w").lines().last() == " {notice}"
+      if model != before { past.push((before, screen)) }
+    }
+    :end(pick) if not model.pids.is_empty() => {
+      row = pick % model.pids.size
+      screen = student.select("processes", row)
+      pid = model.pids.remove(row)
+      model.rows.retain(mapping => mapping.pid != pid)
+      (own, shared) = before.pages(pid)
+      expect dialog_text(student.press("k"))
+        == "This frees what nobody else maps, {listed(own)} "
+          + "It keeps what another process maps too, {listed(shared)}"
+      expect student.press("\r").contains("Ended pid {pid}, and freed {amount(own.size)}.")
+      past.push((before, screen))
+    }
+    :write(_, _) | :end(_) => {}
+    :undo => if past.pop() is some((earlier, screen)) {
+      model = earlier
+      expect student.press("u").lines().last() == " Undone."
+      expect student.press(" ") == screen
+    } else {
+      expect student.press("u").lines().last() == " There's nothing to undo."
+    }
+  }
+}
+
+fn check_screens(edit student: Student, model: Model, step_number: Size) {
+  check_overview(edit student, model, step_number % max(model.pids.size, 1))
+  for page in all_pages { check_page(edit student, model, page) }
+  for position in 0..model.pids.size { check_mappings(edit student, model, position) }
+}
+
+fn start(rows: Rows, size: (Int, Int)) -> (Student, Model) {
+  (built, kept) = build(rows)
+  model = Model {
+    pids: [1, 2, 3],
+    names: Map.of([1, 2, 3], pid => (pid, "p{pid}")),
+    rows: kept.map(row => Row {
+      pid: row.pid,
+      number: row.number,
+      page: row.page,
+      access: row.access,
+    }),
+  }
+
+  (Student.new(App.new(built, ""), size), model)
+}
 
 test "the screens agree with a plain list through writes, endings and undos" (
   rows: Rows,
   steps: [Step; 6],
 ) {
   set_time_limit(120s)
-  (built, kept) = build(rows)
-  var student = Student.new(App.new(built, ""))
-  var model = Model { pids: [1, 2, 3], rows: kept }
-
-  // The model before each change, and the screen that the change was made on.
-  var past = List<(Model, Text)>()
+  var (student, model) = start(rows, (80, 24))
+  var past: Past = []
   for number, step in steps {
-    before = model
+    take_step(edit student, edit model, edit past, step)
+    check_screens(edit student, model, number)
+  }
+}
+
+type LessonStep = fork(u8, from_list: Bool) | other(Step)
+
+test "each fork does what its question said, among writes, endings and undos" (
+  rows: Rows,
+  steps: [LessonStep; 6],
+) {
+  set_time_limit(120s)
+
+  // This has room for the longest name and the longest list that six forks can make.
+  var (student, model) = start(rows, (140, 72))
+  var past: Past = []
+  for number, step in steps {
     match step {
-      :write(pick, way) if not model.rows.is_empty() => {
-        at = pick % model.rows.size
-        screen = student.go_to(model, model.rows[at], way)
-        expect screen.contains("A write {model.forecast(model.rows[at])}")
-        notice = model.write(at)
-        expect student.press("w").lines().last() == " {notice}"
-        if model != before { past.push((before, screen)) }
-      }
-      :end(pick) if not model.pids.is_empty() => {
+      :fork(pick, from_list) if not model.pids.is_empty() => {
         row = pick % model.pids.size
-        screen = student.select("processes", row)
-        pid = model.pids.remove(row)
-        model.rows.retain(mapping => mapping.pid != pid)
-        (own, shared) = before.pages(pid)
-        expect dialog_text(student.press("k"))
-          == "This frees what nobody else maps, {listed(own)} "
-            + "It keeps what another process maps too, {listed(shared)}"
-        expect student.press("\r").contains("Ended pid {pid}, and freed {amount(own.size)}.")
-        past.push((before, screen))
+        _ = student.select("processes", row)
+        past.push((model, student.press(if from_list { "l" } else { "" })))
+        question = model.fork(model.pids[row])
+        expect dialog_text(student.press("+")) == question
+        expect student.press("\r").contains(" child (pid {model.pids[model.pids.size - 1]}) maps")
       }
-      :write(_, _) | :end(_) => {}
-      :undo => if past.pop() is some((earlier, screen)) {
-        model = earlier
-        expect student.press("u").lines().last() == " Undone."
-        expect student.press(" ") == screen
-      } else {
-        expect student.press("u").lines().last() == " There's nothing to undo."
-      }
+      :fork(_, _) => expect student.press("+").lines().last() == " There's no process to fork."
+      :other(other) => take_step(edit student, edit model, edit past, other)
     }
 
-    check_overview(edit student, model, number % max(model.pids.size, 1))
-    for page in all_pages { check_page(edit student, model, page) }
-    for position in 0..model.pids.size { check_mappings(edit student, model, position) }
+    check_screens(edit student, model, number)
   }
 }

@@ -13,6 +13,12 @@ test "help opens over any screen, and closes again" {
   expect after("{keys}?\x1b") == after(keys)
 }
 
+test "the help is whole at 80 by 24" {
+  for part in ["type an address", "mappings", "fork the", "rws (shared-write)", "escape close"] {
+    expect after("?").contains(part)
+  }
+}
+
 test "m returns to the machine from anywhere" { expect after("8000\r{down}\r\rm") == after("") }
 
 test "q quits while it asks about ending a process" {
@@ -96,6 +102,16 @@ test "every explanation is whole at 80 by 24, whatever the names and numbers" (
   expect shows(own_list, "0x{page.hex(2)} copy-on-write {pids.size - 1} ")
   expect ["succeeds", "copies", "faults"].any(outcome => shows(own_list, "{outcome} │"))
   expect shows(own_list, "A write ") and shows(own_list, ". ↑↓ move")
+
+  highest = pids.max() else panic("there's a process")
+  question = student.press("+")
+  if highest == Size.largest() {
+    expect question.contains("larger than a snapshot can hold.")
+  } else {
+    expect question.contains("(pid {pid})?") and question.contains("would be pid {highest + 1}.")
+    expect question.contains(" free.") and question.contains("q quit")
+    expect student.press("\r").contains("into pid {highest + 1}. u undoes it.")
+  }
 }
 
 const all_keys: List<Text> = [
@@ -119,6 +135,8 @@ const all_keys: List<Text> = [
   "n",
   "l",
   "w",
+  "+\r",
+  "+",
   "k\r",
   "k",
   "u",

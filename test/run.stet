@@ -38,6 +38,11 @@ const trip: List<(Text, Text)> = [
   ("mk", "1 page (64 KiB): 0xffff"),
   ("\r", "In use: 65,535 pages"),
   ("ffffffffff", "stopped at level 4"),
+  ("l\x1b[F", "0xfffffffffe0000"),
+  ("+", "would need 65,535 pages. 1 page is free."),
+  ("\r", "The tables hold 131,070 mappings"),
+  ("lw", "Copied to page 0xffff"),
+  ("uu", "worker (pid 2) has 65,535 mappings"),
 ]
 
 fn main() {
