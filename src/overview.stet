@@ -29,9 +29,10 @@ fn overview(edit app: App) {
   if Pane.all.first_where(pane => ui.has_focus(pane.name)) is some(focused) { app.pane = focused }
 
   ui.column(height: :fixed(2), padding: (1, 0), () => ui.text(words.machine_total(app.machine)))
+  (left, right) = panel_widths(app.machine)
   ui.row(height: :fill, () => {
-    ui.panel("Processes", width: :fill, padding: (1, 0), () => process_list(edit app))
-    ui.panel("Physical pages", width: :fill, padding: (1, 0), () => memory_map(edit app))
+    ui.panel("Processes", width: left, padding: (1, 0), () => process_list(edit app))
+    ui.panel("Physical pages", width: right, padding: (1, 0), () => memory_map(edit app))
   })
 
   ui.column(height: :fixed(3), padding: (1, 0), () => {
@@ -45,6 +46,16 @@ fn overview(edit app: App) {
   })
 
   if app.to_end is some(pid) { ending_dialog(edit app, pid) }
+}
+
+// Half of 80 columns has room for this many digits of a pid, beside the counts and a scrollbar.
+const pid_digits_in_half = 14
+
+// The two panels share the width equally, unless that would cut a pid.
+fn panel_widths(machine: Machine) -> (ui.Length, ui.Length) {
+  digits = "{machine.names.keys().max() else 0}".size
+  extra = max(digits - pid_digits_in_half, 0)
+  (:weighted(u16(40 + extra)), :weighted(u16(40 - extra)))
 }
 
 fn ending_dialog(edit app: App, pid: Pid) {

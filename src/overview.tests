@@ -45,6 +45,14 @@ test "a process that maps a page twice has one page, and is one process" {
   expect after_loading(mapped_twice, "\t{right}").contains("mapped by 2 entries in 1 process,")
 }
 
+test "a long pid isn't cut, so that a child can be told from its parent" {
+  parent = 10.pow(each(11..=16))
+  others = List.filled_by(each(0, 30), pid => "process {pid} b\n").join("")
+  screen = after_loading("levels 1 1\noffset 1\npages 1\nprocess {parent} a\n{others}", "+\r")
+  expect screen.contains("│ {parent + 1} ") and screen.contains("Pages Shared Own")
+  expect screen.contains("□ others · free │")
+}
+
 test "a total is in the largest unit that's exact" {
   (pages, size) = each((1, "64 KiB"), (16, "1 MiB"), (17, "1,088 KiB"), (65_536, "4 GiB"))
   expect after_loading("levels 1 1\noffset 16\npages {pages}", "").contains(" ({size}). The tables")
