@@ -245,6 +245,14 @@ pub fn App.end_process(edit self, pid: Pid) {
 }
 
 pub fn App.ask_to_fork(edit self, selected: Pid?) {
+  // Asking changes nothing, and offers the next pid if there is one.
+  claim identical(self, App { ..old self, to_fork: @to_fork, notice: @notice })
+  claim if selected is some(pid) and @machine.next_pid() is some(next) {
+    @to_fork == (pid, next)
+  } else {
+    @to_fork == old @to_fork
+  }
+
   parent = selected else return @notice.add("There's no process to fork.")
   child = @machine.next_pid()
     else return @notice.add("No fork: the child's pid would be larger than a snapshot can hold.")
@@ -253,6 +261,9 @@ pub fn App.ask_to_fork(edit self, selected: Pid?) {
 
 pub fn App.fork(edit self, parent: Pid, child: Pid) {
   require @machine.names.has(parent), not @machine.names.has(child)
+
+  claim @machine.is_fork_of(old @machine, parent, child) and @can_undo_to(old self)
+  claim @selected_pid() == child
 
   @to_fork = none
   @checkpoint()

@@ -11,22 +11,53 @@ pub data ForkPlan {
   pages_free: Size,
 }
 
-// The access that parent and child both have after a fork. `is_shared` is from before it.
-table inherited(access: Access, is_shared: Bool) -> Access {
-  :writable | false => :copy_on_write
-  _         | _     => access
+// The access that parent and child both have after a fork. `shared_pages` is from before it.
+fn inherited(mapping: Mapping, shared_pages: Set<Page>) -> Access {
+  is_private = mapping.access is :writable and not shared_pages.has(mapping.page)
+  if is_private { :copy_on_write } else { mapping.access }
 }
 
 // The place that the same indexes lead to in another process's tables.
 pub fn Place.in_process(self, pid: Pid) -> Place { Place { pid, route: @route } }
 
 // One more than the highest pid that's running, unless that's too large for a pid.
-pub fn Machine.next_pid(self) -> Pid? { Pid.of((@names.keys().max() else return none) + 1) }
+pub fn Machine.next_pid(self) -> Pid? {
+  claim (result is none) == (@names.is_empty() or @names.has(1 << 56))
+  claim if result is some(next) {
+    next > 0 and @names.has(next - 1) and every pid, _ in @names { pid < next }
+  }
+
+  Pid.of((@names.keys().max() else return none) + 1)
+}
+
+// Whether no other entry maps this entry's page.
+pub spec fn Machine.is_alone(self, place: Place) -> Bool {
+  every other, theirs in @mappings { other == place or theirs.page != @mappings.get(place)?.page }
+}
+
+// Whether a fork of its process turns this entry copy-on-write.
+pub spec fn Machine.turns(self, place: Place) -> Bool {
+  @mappings.get(place)?.access == Access.writable and @is_alone(place)
+}
 
 // The pages that more than one entry maps. `is_shared` would search the mappings for each entry.
 fn Machine.shared_pages(self) -> Set<Page> {
+  claim every place, mapping in @mappings { result.has(mapping.page) == not @is_alone(place) }
+
   var seen = Set<Page>(), shared = Set<Page>()
   for _, mapping in @mappings {
+    invariant every page: Page {
+      seen.has(page) == any at, visited in @mappings { not _rest.has(at) and visited.page == page }
+    }
+
+    invariant every page in shared { seen.has(page) }
+    invariant every at, visited in @mappings {
+      _rest.has(at)
+        or shared.has(visited.page) == any other, theirs in @mappings {
+          not _rest.has(other) and other != at and theirs.page == visited.page
+        }
+    }
+
     if not seen.add(mapping.page) { shared.add(mapping.page) }
   }
 
@@ -34,52 +65,161 @@ fn Machine.shared_pages(self) -> Set<Page> {
 }
 
 pub fn Machine.plan_fork(self, parent: Pid) -> ForkPlan {
+  claim result.tables == 1 + @tables.count(place => place.pid == parent)
+  claim result.turned == @mappings.count((place, _) => place.pid == parent and @turns(place))
+  claim result.shared == @mappings.count((place, mapping) => {
+    place.pid == parent and mapping.access is :writable | :shared_write and not @turns(place)
+  })
+
+  claim result.turned + result.shared + result.others
+    == @mappings.count((place, _) => place.pid == parent)
+  claim result.pages_needed == @mappings.count((place, mapping) => {
+    place.pid == parent and (mapping.access is :copy_on_write or @turns(place))
+  })
+
+  claim result.pages_free
+    == @page_count - range_list(0, @page_count).count(page => @is_mapped(page))
+
   shared_pages = @shared_pages()
-  var turned = 0, shared = 0, others = 0, pages_needed = 0
-  for place, mapping in @mappings {
-    if place.pid != parent { continue }
-    access = inherited(mapping.access, shared_pages.has(mapping.page))
-    if access != mapping.access {
-      turned += 1
-    } else if access is :writable | :shared_write {
-      shared += 1
-    } else {
-      others += 1
-    }
+  turned = @mappings.count((place, mapping) => {
+    place.pid == parent and inherited(mapping, shared_pages) != mapping.access
+  })
 
-    // The parent maps the page too, so each of these takes a copy, even if two have the same page.
-    if access is :copy_on_write { pages_needed += 1 }
-  }
+  shared = @mappings.count((place, mapping) => {
+    place.pid == parent and inherited(mapping, shared_pages) is :writable | :shared_write
+  })
 
-  tables = 1 + @tables.count(place => place.pid == parent)
+  // The parent maps the page too, so each of these takes a copy, even if two have the same page.
+  pages_needed = @mappings.count((place, mapping) => {
+    place.pid == parent and inherited(mapping, shared_pages) is :copy_on_write
+  })
+
   ForkPlan {
-    tables,
+    tables: 1 + @tables.count(place => place.pid == parent),
     turned,
     shared,
-    others,
+    others: @mappings.count((place, _) => place.pid == parent) - turned - shared,
     pages_needed,
     pages_free: @page_count - @pages_in_use(),
   }
+}
+
+// What the parent's tables, and so the child's, hold at this place of the parent's after a fork.
+pub spec fn Machine.entry_after_fork(self, place: Place) -> Entry {
+  if @turns(place) and @entry(place) is :page(mapping) {
+    :page(Mapping { ..mapping, access: :copy_on_write })
+  } else {
+    @entry(place)
+  }
+}
+
+// Whether this machine is `before` with one fork made, and nothing else changed.
+pub spec fn Machine.is_fork_of(self, before: Machine, parent: Pid, child: Pid) -> Bool {
+  @shape == before.shape
+    and @page_count == before.page_count
+    and @names.has(child)
+    and (every pid: Pid { pid == child or @names.get(pid) == before.names.get(pid) })
+    and every place: Place {
+      @entry(place)
+        == if place.pid == parent or place.pid == child {
+          before.entry_after_fork(place.in_process(parent))
+        } else {
+          before.entry(place)
+        }
+    }
 }
 
 // Adds a child that maps the parent's addresses to the same pages.
 pub fn Machine.fork(edit self, parent: Pid, child: Pid) {
   require @names.has(parent), not @names.has(child)
 
+  claim @is_fork_of(old self, parent, child)
+
+  // It takes no page, and frees none.
+  claim every page: Page { @is_mapped(page) == (old self).is_mapped(page) }
+
+  // Nobody can write in place to a page that the parent could write to alone, or held as its copy.
+  claim every place, was in old @mappings {
+    if place.pid == parent
+        and (was.access is :copy_on_write
+          or (was.access is :writable and (old self).is_alone(place))) {
+      every _, now in @mappings {
+        now.page != was.page or now.access is not :writable | :shared_write
+      }
+    }
+  }
+
+  // Both go on writing in place to a page that was shared.
+  claim every place, was in old @mappings {
+    if place.pid == parent
+        and (was.access is :shared_write
+          or (was.access is :writable and not (old self).is_alone(place))) {
+      @mappings.get(place) == was and @mappings.get(place.in_process(child)) == was
+    }
+  }
+
   shared_pages = @shared_pages()
   own_mappings = @mappings.filter((place, _) => place.pid == parent)
   for place, mapping in own_mappings {
-    forked = Mapping {
-      ..mapping,
-      access: inherited(mapping.access, shared_pages.has(mapping.page)),
+    invariant every at: Place {
+      spec source = at.in_process(parent)
+      if (at.pid == parent or at.pid == child)
+          and own_mappings.has(source)
+          and not _rest.has(source) {
+        @mappings.get(at) == Mapping {
+          ..own_mappings[source],
+          access: inherited(own_mappings[source], shared_pages),
+        }
+      } else {
+        @mappings.get(at) == (old @mappings).get(at)
+      }
     }
 
+    forked = Mapping { ..mapping, access: inherited(mapping, shared_pages) }
     @mappings[place] = forked
     @mappings[place.in_process(child)] = forked
   }
 
+  // Each mapping comes from one that had the same page, and the same access unless it was turned.
+  prove every place, now in @mappings {
+    spec source = if place.pid == child { place.in_process(parent) } else { place }
+    spec is_turned = source.pid == parent and (old self).turns(source)
+    (old @mappings).get(source) is some(was)
+      and now == if is_turned { Mapping { ..was, access: :copy_on_write } } else { was }
+  }
+
+  prove every first, writer in @mappings {
+    every second, holder in @mappings { not overwrites(writer, holder) }
+  } by {
+    spec first_source = if first.pid == child { first.in_process(parent) } else { first }
+    spec second_source = if second.pid == child { second.in_process(parent) } else { second }
+    prove (old @mappings).has(first_source) and (old @mappings).has(second_source)
+    prove not overwrites((old @mappings)[first_source], (old @mappings)[second_source])
+    cases first_source == second_source
+  }
+
   own_tables = @tables.filter(place => place.pid == parent)
-  for place in own_tables { @tables.add(place.in_process(child)) }
+  for place in own_tables {
+    invariant every at: Place {
+      @tables.has(at)
+        == ((old @tables).has(at)
+          or (at.pid == child
+            and own_tables.has(at.in_process(parent))
+            and not _rest.has(at.in_process(parent))))
+    }
+
+    @tables.add(place.in_process(child))
+  }
+
+  // Each of the child's mappings is reached through copies of the tables above the parent's.
+  prove every place, _ in @mappings {
+    every level in 0..place.route.size - 1 { @tables.has(place.at_level(level)) }
+  } by {
+    spec source = if place.pid == child { place.in_process(parent) } else { place }
+    prove (old @mappings).has(source)
+    prove (old @tables).has(source.at_level(level))
+    prove place.at_level(level).in_process(source.pid) == source.at_level(level)
+  }
 
   @names[child] = "{@names[parent]} child"
   @accesses = accesses_of(@mappings)

@@ -50,7 +50,7 @@ pub type Machine {
   claim every place, mapping in @mappings {
     @shape.is_whole_route(place.route) and mapping.page < @page_count and @names.has(place.pid)
   }
-  claim every place in @tables { place.route.size < @shape.depth() }
+  claim every place in @tables { place.route.size < @shape.depth() and @names.has(place.pid) }
   // Every mapping can be reached from its process's top table.
   claim every place, _ in @mappings {
     every level in 0..place.route.size - 1 { @tables.has(place.at_level(level)) }
@@ -223,7 +223,11 @@ pub fn Machine.places_of(self, pid: Pid) -> List<Place> {
   claim every place in result { place.pid == pid and @mappings.has(place) }
   claim every place, _ in @mappings { place.pid != pid or result.has(place) }
   claim result.size == @mappings.count((place, _) => place.pid == pid)
+  claim every at in 1..result.size {
+    @shape.address(result[at - 1].route) <= @shape.address(result[at].route)
+  }
 
-  places = @mappings.filter((place, _) => place.pid == pid).keys()
-  places.sorted_by(place => place.route[..])
+  var places = @mappings.filter((place, _) => place.pid == pid).keys()
+  places.sort_by_int(place => @shape.address(place.route))
+  places
 }
