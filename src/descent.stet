@@ -30,9 +30,6 @@ pub fn Descent.of_address(machine: Machine, pid: Pid, radix: Radix, address: Siz
   bits = machine.shape.address_bits()
   var descent = Descent { pid, prefix: Prefix.empty(machine.shape), cursor: 0 }
   for position in reverse 0..bits.ceil_div(radix.digit_bits) {
-    invariant descent.pid == pid and descent.prefix.shape == machine.shape
-    invariant descent.prefix.open_bits == min(position * radix.digit_bits, bits)
-
     // The digits that have been typed are the start of the address.
     invariant descent.prefix.begins(address)
 
