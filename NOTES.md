@@ -42,7 +42,8 @@ None.
 - A fork is one step to undo. It leads to the overview, with the focus on the processes.
 - `l` lists a process's entries by rising address, and starts on the first. Enter opens the tables
   with the row's whole address typed, and after `w` the row stays selected.
-- At 80 by 24, the list of mappings and the question about a fork cut only names and labels.
+- At 80 by 24, the lists and the question about a fork cut only names and labels. The list of
+  processes takes a little more than half the width if a pid needs it.
 - Undo also returns to the screen where the change was made, with the same things selected there
   and on the screens behind it. It doesn't switch between hex and binary.
 - Alt with a key counts as Esc and then that key, since a terminal sends the same for both.

@@ -35,7 +35,23 @@ everyone who shares that page. It's a full-screen terminal program, made for 80 
 3. Press `w` to make that write, and `u` to undo it.
 4. Press Down and Enter to climb into the child's tables.
 5. Press `x`, and type `08`. This lookup stops at level 2.
-6. Press `m` for the whole machine, and `k` to see what ending the shell would free.
+6. Press `m` for the whole machine, and `k` to see what ending the shell would free. Press
+   Esc to leave it running.
+
+Then fork the shell, and watch parent and child come apart:
+
+7. Press `+`. It says what a fork would do: 7 tables are copied and no page is, and one entry turns
+   copy-on-write. Press Enter. The child, pid 4, shares all four pages, and no more are in use.
+8. Press `l` to list the child's mappings. The stack, which was writable, is now copy-on-write.
+9. Move down to the stack and press `w`. The child gets a copy of its own, in the last free page,
+   so a write to its globals would now fault.
+10. Press `m`, `k` and Enter to end the child. That frees only its copy.
+11. Move up to the shell and press `l`. Its stack is still copy-on-write, but nobody else maps it,
+    so `w` makes it writable without a copy.
+
+Tables take no physical pages here. The totals count only the pages that processes map, and a fork
+works on a full machine. A machine with up to 20,000 mappings stays quick, forks and lists included.
+Larger ones work, but more slowly.
 
 ## Snapshots
 
@@ -67,7 +83,7 @@ For every machine, whether it was invented, loaded or changed since:
 - A physical address is the page's start plus the offset.
 - Mapping a page stores that mapping, makes the tables above it, and changes no other entry. It's
   refused, with no change, exactly when the process or the page doesn't exist, the address is mapped
-  already, or the page would be both writable and copy-on-write.
+  already, or the page would be both written in place and copy-on-write.
 - A page's list of mappers has every entry that maps it, once, and no others. The virtual address
   that's worked out for each one chooses that entry.
 - The total of pages in use counts each mapped page once.
@@ -77,32 +93,50 @@ For every machine, whether it was invented, loaded or changed since:
   maps, and a page is free. It faults only if none is free for that copy, or the entry forbids it.
 - A write does what was predicted, and changes no other entry. One that the entry forbids always
   faults, and one to a copy-on-write page never lands on a page that another entry maps. A copy goes
-  to the lowest free page.
-- No page is ever writable in one entry and copy-on-write in another.
-- A write that changes an entry, and the end of a process, each leave one step to undo. Any other
-  write leaves none. Undo brings back the machine exactly as it was before that step.
+  to the lowest free page. One to a writable or shared-write entry succeeds and changes no table.
+- No page is ever writable or shared-write in one entry and copy-on-write in another.
+- A process's list of mappings has each of its entries, once, by rising address, and no others. The
+  count beside each is that of the other entries that map its page.
+- A fork gives the child the parent's tables, entry for entry, and selects it. In both, a writable
+  entry whose page no other entry mapped turns copy-on-write. No other entry or process changes, and
+  no page is taken or freed.
+- Just after a fork, no entry is writable or shared-write on a page that the parent held as
+  copy-on-write, or had writable and to itself. Where the parent's entry was shared-write, or
+  writable on a page that another entry mapped, both have that same entry.
+- The pid that's offered for a child is one more than the highest running. None is offered exactly
+  when no process is chosen, or that pid would be above 2^56. Asking changes nothing in the machine.
+- The question's numbers are those of the tables that the fork copies, of the entries that it turns
+  copy-on-write, leaves shared for writing or neither, of the child's copy-on-write entries, and of
+  the free pages.
+- A write that changes an entry, a fork and the end of a process each leave one step to undo. Any
+  other write leaves none. Undo brings back the machine exactly as it was before that step.
 
 The proofs begin at a digit's value or a parsed mapping, and end at numbers and lists, before they
 become text. They cover the calls that return, and don't rule out a panic.
 
 ## What's checked as it runs
 
-That a new mapping's indexes and a chosen entry are inside their tables, and that a write goes
-through an entry that exists. Only a bug in the program could fail one of these.
+That a new mapping's indexes and a chosen entry are inside their tables, that a write goes through
+an entry that exists, and that a fork's parent is running and its child's pid is unused. Only a bug
+in the program could fail one of these.
 
 ## What's only tested
 
 Reading and writing snapshots, inventing machines, what each key does, moving among entries, how
 much Backspace erases, which screen undo returns to, and everything that's drawn. That includes
 which entries are marked as possible, the reason that's given for a read or a write, the counts of
-shared pages and of processes, and the list of pages that ending a process keeps.
+shared pages and of processes, the list of pages that ending a process keeps, a child's name and its
+place in the list, and the warning that too few pages are free.
 
 - src/levels.tests loads snapshots of any shape, types all or part of an address in any process, or
   moves by the arrows and climbs from a page, and reads the screen as a student would. Every drawn
   entry, the address's bits, and the physical address or the level that failed have to agree with
   the snapshot.
-- src/model.tests writes, ends processes and undoes by keys, on a small machine. After each step,
-  the overview and every page's screen have to agree with a plain list of mappings.
+- src/model.tests writes, forks, ends processes and undoes by keys, on a small machine. Each
+  question has to match what then happens. After each step, the overview, every page's screen and
+  every list of mappings have to agree with a plain list.
+- src/fork.tests has parent and child write in any order after a fork. Their private writes never
+  meet and their shared ones always do, and the child's take as many pages as the question said.
 - src/view.tests checks that long names, labels and numbers push no pid, access, amount or verdict
   out of a sentence at 80 by 24, and that no key, click, paste or resize causes a panic.
 - test/run.stet plays the largest machine on a real terminal.

@@ -83,6 +83,15 @@ test "ending the child frees nothing, and leaves the parent's stack copy-on-writ
   expect student.press("+").contains("The child would be pid 4.")
 }
 
+test "the tour in README.md goes as it says" {
+  var student = Student.new(fork_app())
+  expect student.press("05a7\rwu{down}\rx08mk\x1b+\rl{down.repeat(3)}w")
+    .contains("Copied to page 0x07")
+  expect student.press("mk\r").contains("Ended pid 4, and freed 1 page")
+  expect student.press("{up}{up}l{down.repeat(3)}w")
+    .contains("Wrote to page 0x06, and the entry is now writable.")
+}
+
 const full_machine = """
   levels 2 2
   offset 4
