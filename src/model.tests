@@ -264,7 +264,10 @@ test "each fork does what its question said, among writes, endings and undos" (
         expect dialog_text(student.press("+")) == question
         expect student.press("\r").contains(" child (pid {model.pids[model.pids.size - 1]}) maps")
       }
-      :fork(_, _) => expect student.press("+").lines().last() == " There's no process to fork."
+      :fork(_, _) => {
+        _ = student.select("processes", 0)
+        expect student.press("+").lines().last() == " There's no process to fork."
+      }
       :other(other) => take_step(edit student, edit model, edit past, other)
     }
 
