@@ -12,12 +12,14 @@ None.
    tables alone.
 6. A write does what was explained, and a write to a copy-on-write page never lands on a page that
    another entry maps. So no page is written in place through one entry (writable or shared-write)
-   and copy-on-write in another.
+   and copy-on-write in another, even if every protection were lifted.
 7. A fork does what its question said, takes no page, changes no address's translation, and leaves
    every other process alone. The child translates every address as its parent does.
 8. After a fork, neither process ever sees the other's writes to memory that was private, and both
-   keep writing to the same page where it was shared.
+   keep writing to the same page where it was shared. That holds after a protection is lifted too.
 9. The list of mappings shows each of the process's entries once, and agrees with its tables.
+10. A write through a protected entry always faults, and a read always succeeds.
+11. Protecting or lifting takes no page, frees none, and changes no address's translation.
 
 ## Other rules
 - Levels are numbered from 1, at the top table.
@@ -29,8 +31,8 @@ None.
 - The last entry to map a copy-on-write page writes without a copy, and becomes writable.
 - A copy goes to the lowest free page. If none is free, the write faults.
 - A fault changes nothing, and doesn't end the process.
-- A write, a fork and the end of a process really happen, and can be undone without limit. They
-  never touch the snapshot's file.
+- A write, a fork, the end of a process, protecting and lifting really happen, and can be undone
+  without limit. They never touch the snapshot's file.
 - A fork turns a writable entry copy-on-write, in parent and child, if no other entry mapped its
   page before. If one did, even in the same process, it stays writable. Every other access stays.
 - The child's pid is one more than the highest running, and its name is the parent's with " child"
@@ -42,6 +44,19 @@ None.
 - A fork is one step to undo. It leads to the overview, with the focus on the processes.
 - `l` lists a process's entries by rising address, and starts on the first. Enter opens the tables
   with the row's whole address typed, and after `w` the row stays selected.
+- `p` works wherever `w` does, on the same entry, and asks nothing. It protects a writable,
+  shared-write or copy-on-write entry, and lifts the protection from one that it has protected. On
+  any other entry it says that there's no writing to protect, and leaves nothing to undo.
+- Protecting and lifting each say what the entry now is, keep the screen and the selection, and are
+  one step to undo.
+- A protected entry keeps its page and label, and is read-only on every screen and in every count.
+  Only the explanation of a write tells it from another read-only entry.
+- A child starts with its parent's protection, and each lifts its own.
+- Lifting gives the access that the entry would have if it had never been protected. So a private
+  writable entry that's protected during a fork lifts to copy-on-write, in parent and child, which
+  rule 8 needs. The fork's question counts it among the others, since it stays read-only, and counts
+  no page for it.
+- At 80 by 24, the whole help and every line of hints fit.
 - At 80 by 24, the lists and the question about a fork cut only names and labels. The list of
   processes takes a little more than half the width if a pid needs it.
 - Undo also returns to the screen where the change was made, with the same things selected there
