@@ -10,6 +10,7 @@ pub table Verdict | outcome: Outcome {
   last_mapper     | :succeeds
   must_copy       | :copies
   out_of_memory   | :faults
+  write_protected | :faults
   write_forbidden | :faults
   all_forbidden   | :faults
 }
@@ -52,17 +53,23 @@ pub fn Machine.verdict(self, place: Place, operation: Operation) -> Verdict {
   // Only a write to a copy-on-write page that another entry maps needs a copy.
   spec mapping = @mappings[place]
   spec needs_copy = operation is :write
-    and mapping.access is :copy_on_write
+    and mapping.current_access() is :copy_on_write
     and any other, theirs in @mappings { other != place and theirs.page == mapping.page }
   spec is_full = every page in 0..@page_count { @is_mapped(page) }
   claim (result.outcome is :copies) == (needs_copy and not is_full)
 
   // Nothing faults without a cause.
   claim (result.outcome is :faults)
-    == (mapping.access is :no_access
-      or (operation is :write and mapping.access is :read_only)
+    == (mapping.current_access() is :no_access
+      or (operation is :write and mapping.current_access() is :read_only)
       or (needs_copy and is_full))
 
+  // A protected entry can always be read, and never written.
+  claim if mapping.is_protected {
+    result == if operation is :read { Verdict.allowed } else { :write_protected }
+  }
+
+  if operation is :write and @mappings[place].is_protected { return :write_protected }
   judge(operation, @mappings[place].access, @is_shared(place), @free_page() is not none)
 }
 
@@ -74,17 +81,18 @@ pub fn Machine.write(edit self, place: Place) -> Verdict {
   claim result == (old self).verdict(place, :write)
   claim if result.outcome is :faults { identical(self, old self) }
   claim if result.outcome is not :faults and (old @mappings)[place].access is not :shared_write {
-    @mappings[place].access is :writable
+    @mappings[place].current_access() is :writable
   }
 
   claim (result.outcome is :copies) == (@mappings[place].page != (old @mappings)[place].page)
 
   // Memory that's written in place stays as it is, so whoever shares it goes on sharing it.
-  claim if (old @mappings)[place].access is :writable | :shared_write {
+  claim if (old @mappings)[place].current_access() is :writable | :shared_write {
     result.outcome is :succeeds and identical(self, old self)
   }
 
-  // A protected page is never written, and nobody else sees a write to a copy-on-write page.
+  // A write that's forbidden never happens, and nobody else sees one to a copy-on-write page.
+  claim if (old @mappings)[place].is_protected { result.outcome is :faults }
   claim if (old @mappings)[place].access is :read_only | :no_access { result.outcome is :faults }
   claim if (old @mappings)[place].access is :copy_on_write and result.outcome is not :faults {
     every other, mapping in @mappings { other == place or mapping.page != @mappings[place].page }

@@ -9,7 +9,7 @@ test "every seed shows each way that a write can go, with memory to spare" (seed
   invented = from_seed(seed)
   verdicts = invented.mappings.keys().map(place => invented.verdict(place, :write))
   for verdict in Verdict.all {
-    expect verdicts.has(verdict) == (verdict is not :out_of_memory)
+    expect verdicts.has(verdict) == (verdict is not :out_of_memory | :write_protected)
   }
 }
 

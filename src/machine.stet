@@ -1,5 +1,5 @@
 // A snapshot of a machine: its processes, their tables, and the physical pages that those lead to.
-part access, fork, sharing
+part access, fork, protection, sharing
 
 import ./shape { Route, Shape }
 
@@ -19,7 +19,15 @@ pub table Access | word: Str {
 pub data Place { pid: Pid, route: Route }
 
 // An entry in a table of the last level. `label` says what the process keeps there.
-pub data Mapping { page: Page, access: Access, label: Text }
+// A protected entry is read-only, and its `access` is the one that lifting the protection restores.
+pub data Mapping { page: Page, access: Access, label: Text, is_protected: Bool = false }
+  // Only writing is ever protected, so protection never opens a no-access entry to reads.
+  where not is_protected or access is :writable | :shared_write | :copy_on_write
+
+// What the entry allows now. This is the access that a student sees.
+pub fn Mapping.current_access(self) -> Access {
+  if @is_protected { :read_only } else { @access }
+}
 
 pub type Entry = empty | table | page(Mapping)
 

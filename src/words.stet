@@ -141,6 +141,7 @@ pub table reason(verdict: Verdict) -> Str {
   :last_mapper     => "no other entry maps the page, so there's no need for a copy."
   :must_copy       => "another entry maps it, so the writer gets its own."
   :out_of_memory   => "the shared page has to be copied, and no page is free."
+  :write_protected => "the entry is protected, and p lifts that."
   :write_forbidden => "the entry is read-only."
   :all_forbidden   => "the entry allows no access at all."
 }
@@ -158,7 +159,8 @@ pub fn written(verdict: Verdict, page: Page) -> Text {
     :last_mapper => "Wrote to page {page_text(page)}, and the entry is now writable. u undoes it."
     :must_copy =>
       "Copied to page {page_text(page)}, which the writer now maps instead. u undoes it."
-    :out_of_memory | :write_forbidden | :all_forbidden => "The write faulted, and changed nothing."
+    :out_of_memory | :write_protected | :write_forbidden | :all_forbidden =>
+      "The write faulted, and changed nothing."
   }
 }
 
