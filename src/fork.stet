@@ -1,7 +1,8 @@
 // Forking a process: what that would do, and doing it.
 part of machine
 
-// What a fork would do. Each of the parent's entries is one of `turned`, `shared` and `others`.
+// What a fork would do. Each of the parent's entries is one of `turned`, `shared` and `others`. A
+// protected one is read-only before and after, so it's among the others and needs no page.
 pub data ForkPlan {
   tables: Size,  // the tables that are copied, counting the top one
   turned: Size,  // the entries that turn copy-on-write
@@ -12,6 +13,8 @@ pub data ForkPlan {
 }
 
 // The access that parent and child both have after a fork. `shared_pages` is from before it.
+// A protected entry turns like any other, or parent and child would share its page once they had
+// both lifted the protection.
 fn inherited(mapping: Mapping, shared_pages: Set<Page>) -> Access {
   is_private = mapping.access is :writable and not shared_pages.has(mapping.page)
   if is_private { :copy_on_write } else { mapping.access }
@@ -66,15 +69,22 @@ fn Machine.shared_pages(self) -> Set<Page> {
 
 pub fn Machine.plan_fork(self, parent: Pid) -> ForkPlan {
   claim result.tables == 1 + @tables.count(place => place.pid == parent)
-  claim result.turned == @mappings.count((place, _) => place.pid == parent and @turns(place))
+  claim result.turned == @mappings.count((place, mapping) => {
+    place.pid == parent and not mapping.is_protected and @turns(place)
+  })
+
   claim result.shared == @mappings.count((place, mapping) => {
-    place.pid == parent and mapping.access is :writable | :shared_write and not @turns(place)
+    place.pid == parent
+      and mapping.current_access() is :writable | :shared_write
+      and not @turns(place)
   })
 
   claim result.turned + result.shared + result.others
     == @mappings.count((place, _) => place.pid == parent)
   claim result.pages_needed == @mappings.count((place, mapping) => {
-    place.pid == parent and (mapping.access is :copy_on_write or @turns(place))
+    place.pid == parent
+      and not mapping.is_protected
+      and (mapping.access is :copy_on_write or @turns(place))
   })
 
   claim result.pages_free
@@ -82,16 +92,22 @@ pub fn Machine.plan_fork(self, parent: Pid) -> ForkPlan {
 
   shared_pages = @shared_pages()
   turned = @mappings.count((place, mapping) => {
-    place.pid == parent and inherited(mapping, shared_pages) != mapping.access
+    place.pid == parent
+      and not mapping.is_protected
+      and inherited(mapping, shared_pages) != mapping.access
   })
 
   shared = @mappings.count((place, mapping) => {
-    place.pid == parent and inherited(mapping, shared_pages) is :writable | :shared_write
+    place.pid == parent
+      and not mapping.is_protected
+      and inherited(mapping, shared_pages) is :writable | :shared_write
   })
 
   // The parent maps the page too, so each of these takes a copy, even if two have the same page.
   pages_needed = @mappings.count((place, mapping) => {
-    place.pid == parent and inherited(mapping, shared_pages) is :copy_on_write
+    place.pid == parent
+      and not mapping.is_protected
+      and inherited(mapping, shared_pages) is :copy_on_write
   })
 
   ForkPlan {
