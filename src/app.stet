@@ -227,6 +227,20 @@ pub fn App.write(edit self, place: Place) {
   @notice = words.written(verdict, @machine.mappings[place].page)
 }
 
+// Protects the entry, or lifts its protection if it has one.
+pub fn App.switch_protection(edit self, place: Place) {
+  require @machine.mappings.has(place)
+
+  if not @machine.mappings[place].has_writing() {
+    @notice = words.nothing_to_protect(@machine.mappings[place])
+    return
+  }
+
+  @checkpoint()
+  @machine.edit_value(machine => machine.switch_protection(place))
+  @notice = words.protection_switched(@machine.mappings[place])
+}
+
 pub fn App.end_process(edit self, pid: Pid) {
   claim not @machine.names.has(pid) and @can_undo_to(old self)
   claim every place: Place {

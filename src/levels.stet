@@ -93,7 +93,7 @@ fn entry_text(entry: Entry) -> Text {
   match entry {
     :empty => "-"
     :table => "table"
-    :page(mapping) => "{page_text(mapping.page)} {access_mark(mapping.access).pad_end(3)}"
+    :page(mapping) => "{page_text(mapping.page)} {access_mark(mapping.current_access()).pad_end(3)}"
   }
 }
 

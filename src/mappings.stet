@@ -29,7 +29,7 @@ fn mappings_screen(edit app: App, pid: Pid, row: Size) {
     if places.get(row) is some(place) {
       verdict_line(machine, place, :write)
       if ui.is_pressed(:enter) { app.open_address(place) }
-      if ui.is_pressed(:char('w')) { app.write(place) }
+      entry_keys(edit app, place)
     }
   })
 
@@ -42,7 +42,7 @@ fn mapping_cell(machine: Machine, place: Place, column: Size) {
     0 => ui.label(machine.shape.address_text(machine.shape.address(place.route)))
     1 => ui.label(mapping.label)
     2 => ui.label(page_text(mapping.page))
-    3 => ui.label(mapping.access.word)
+    3 => ui.label(mapping.current_access().word)
     4 => ui.label("{machine.other_mappers(place)}", align: :right)
     else => outcome_label(machine, place, :write)
   }

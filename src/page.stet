@@ -32,7 +32,7 @@ fn page_screen(edit app: App, page: Page, row: Size) {
       way_up(machine, place)
       verdict_lines(machine, place)
       if ui.is_pressed(:enter) { app.open_tables(place) }
-      if ui.is_pressed(:char('w')) { app.write(place) }
+      entry_keys(edit app, place)
     }
   })
 }
@@ -44,7 +44,7 @@ fn mapper_cell(machine: Machine, place: Place, column: Size) {
     1 => ui.label(machine.names[place.pid])
     2 => ui.label(machine.shape.address_text(machine.shape.address(place.route)))
     3 => ui.label(mapping.label)
-    4 => ui.label(mapping.access.word)
+    4 => ui.label(mapping.current_access().word)
     5 => outcome_label(machine, place, :read)
     else => outcome_label(machine, place, :write)
   }

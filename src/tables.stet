@@ -19,9 +19,7 @@ fn tables_screen(edit app: App, descent: Descent) {
 
   tables_keys(edit app)
   if ui.is_pressed(:char('l')) { app.open_mappings(descent.pid) }
-  if descent.lookup(app.machine) is :page(_) and ui.is_pressed(:char('w')) {
-    app.write(descent.place())
-  }
+  if descent.lookup(app.machine) is :page(_) { entry_keys(edit app, descent.place()) }
 }
 
 fn address_line(app: App, descent: Descent) {

@@ -59,6 +59,12 @@ fn title_bar(app: App) {
   })
 }
 
+// The keys for the entry that's selected, on any screen that has one.
+fn entry_keys(edit app: App, place: Place) {
+  if ui.is_pressed(:char('w')) { app.write(place) }
+  if ui.is_pressed(:char('p')) { app.switch_protection(place) }
+}
+
 // Says what a read and a write through this entry would do, and why.
 fn verdict_lines(machine: Machine, place: Place) {
   for operation in Operation.all { verdict_line(machine, place, operation) }

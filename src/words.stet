@@ -133,7 +133,7 @@ fn physical_text(shape: Shape, page: Page, address: Size) -> Text {
 
 fn mapped_page(mapping: Mapping) -> Text {
   purpose = if mapping.label.is_empty() { "" } else { "{shortened(mapping.label, widest_label)}, " }
-  "page {page_text(mapping.page)} ({purpose}{mapping.access.word})"
+  "page {page_text(mapping.page)} ({purpose}{mapping.current_access().word})"
 }
 
 pub table reason(verdict: Verdict) -> Str {
@@ -162,6 +162,16 @@ pub fn written(verdict: Verdict, page: Page) -> Text {
     :out_of_memory | :write_protected | :write_forbidden | :all_forbidden =>
       "The write faulted, and changed nothing."
   }
+}
+
+// `mapping` is the entry after the change.
+pub fn protection_switched(mapping: Mapping) -> Text {
+  change = if mapping.is_protected { "Protected" } else { "Lifted the protection" }
+  "{change}, and the entry is now {mapping.current_access().word}. u undoes it."
+}
+
+pub fn nothing_to_protect(mapping: Mapping) -> Text {
+  "The entry is {mapping.current_access().word}, so there's no writing to protect."
 }
 
 const most_pages_listed = 12
