@@ -12,9 +12,10 @@ const key_guide: List<(Text, Text)> = [
   ("←", "go up a level"),
   ("l", "list the process's mappings"),
   ("w", "write to the page"),
+  ("p", "protect the entry from writes, or lift its protection"),
   ("+", "fork the selected process, or the one that's listed"),
   ("k", "end the selected process"),
-  ("u", "undo a write, a fork or the end of a process"),
+  ("u", "undo a write, a change of protection, a fork or a process's end"),
   ("esc", "go back a screen"),
   ("m", "go back to the whole machine"),
   ("q", "quit"),
@@ -33,8 +34,9 @@ fn key_hints(app: App) -> List<(Text, Text)> {
       ("tab", "pages"),
     ]
     :tables(descent) if descent.lookup(app.machine) is :page(_) => [
-      ("enter", "who maps it"),
+      ("enter", "page"),
       ("w", "write"),
+      ("p", "protect"),
       ("←", "up"),
       ("x", "clear"),
       ("l", "list"),
@@ -48,11 +50,18 @@ fn key_hints(app: App) -> List<(Text, Text)> {
       ("l", "list"),
       ("esc", "back"),
     ]
-    :page(_, _) => [("↑↓", "move"), ("enter", "its tables"), ("w", "write"), ("esc", "back")]
+    :page(_, _) => [
+      ("↑↓", "move"),
+      ("enter", "its tables"),
+      ("w", "write"),
+      ("p", "protect"),
+      ("esc", "back"),
+    ]
     :mappings(_, _) => [
       ("↑↓", "move"),
       ("enter", "tables"),
       ("w", "write"),
+      ("p", "protect"),
       ("+", "fork"),
       ("esc", "back"),
     ]
@@ -70,7 +79,8 @@ fn key_line(app: App) {
 }
 
 fn help_dialog(edit app: App) {
-  ui.dialog("help", "Keys", width: :fixed(70), gap: 1, () => {
+  // At this width the legend takes two lines, and the whole dialog fits in 24.
+  ui.dialog("help", "Keys", width: :fixed(78), gap: 1, () => {
     ui.column(() => {
       for (key, action) in key_guide {
         ui.styled_text([Run { text: key.pad_end(11), style: strong }, Run { text: action }])

@@ -19,6 +19,22 @@ test "the help is whole at 80 by 24" {
   }
 }
 
+test "the help has every key and the whole legend, inside its border" {
+  lines = screen_of(fork_app(), "?").lines()
+  for row, (key, action) in key_guide {
+    expect screens.one_line(lines[row + 1]).contains("│ {key} {action} │")
+  }
+
+  expect after("?").contains("p protect the entry from writes, or lift its protection")
+  expect after("?").contains("or -- (no access).")
+  expect lines[22].contains("escape close") and lines[23].contains("─╯")
+}
+
+test "the hints offer p wherever they offer w" {
+  hints = screen_of(fork_app(), each("05a7", "05a7\r", "l")).lines().last() else panic("no lines")
+  expect hints.contains("w write  p protect")
+}
+
 test "m returns to the machine from anywhere" { expect after("8000\r{down}\r\rm") == after("") }
 
 test "q quits while it asks about ending a process" {
@@ -89,7 +105,7 @@ test "every explanation is whole at 80 by 24, whatever the names and numbers" (
 
   found = student.press("\r")
   expect shows(found, "(pid {pid})") and shows(found, ", copy-on-write). A read succeeds")
-  expect shows(found, "A write ") and shows(found, ". enter who maps it")
+  expect shows(found, "A write ") and shows(found, ". enter page")
 
   listed = student.press("\r")
   expect shows(listed, "and counts once in the total.")
