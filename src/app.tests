@@ -62,6 +62,7 @@ const steps: List<Text> = [
   "\t{right.repeat(4)}\r",
   "w",
   "w",
+  "p",
   "k\r",
   "l",
   "+\r",

@@ -1,5 +1,6 @@
-// A student writes, forks, ends processes and undoes, by keys. After each step, the overview, every
-// physical page's screen and every list of mappings have to agree with a plain list of mappings.
+// A student writes, protects, forks, ends processes and undoes, by keys. After each step, the
+// overview, every physical page's screen and every list of mappings have to agree with a plain list
+// of mappings.
 import ./app { App }
 import ./machine { Access }
 import ./samples { build }
@@ -8,7 +9,8 @@ import ./screens { Student, dialog_text, down, list_rows, one_line, right }
 const home = "\x1b[H"
 const all_pages = [0, 1, 2, 3]
 
-data Row { pid: Int, number: Int, page: Int, access: Access }
+// A protected row is read-only, and remembers what it would be otherwise.
+data Row { pid: Int, number: Int, page: Int, access: Access, lifts_to: Access? = none }
 data Model { pids: List<Int>, names: Map<Int, Text>, rows: List<Row> }
 
 fn Model.mappers(self, page: Int) -> List<Row> {
@@ -32,6 +34,7 @@ fn Model.pages(self, pid: Int) -> (List<Int>, List<Int>) {
 fn Model.forecast(self, row: Row) -> Str {
   match row.access {
     :no_access => "faults: the entry allows no access at all."
+    :read_only if row.lifts_to is not none => "faults: the entry is protected, and p lifts that."
     :read_only => "faults: the entry is read-only."
     :writable | :shared_write => "succeeds: the entry allows it."
     :copy_on_write if @mappers(row.page).size == 1 =>
@@ -62,6 +65,22 @@ fn Model.write(edit self, at: Size) -> Text {
   }
 }
 
+// Returns what the student is told after pressing p.
+fn Model.protect(edit self, at: Size) -> Text {
+  row = @rows[at]
+  if row.lifts_to is some(access) {
+    @rows[at] = Row { ..row, access, lifts_to: none }
+    return "Lifted the protection, and the entry is now {access.word}. u undoes it."
+  }
+
+  if row.access is :read_only | :no_access {
+    return "The entry is {row.access.word}, so there's no writing to protect."
+  }
+
+  @rows[at] = Row { ..row, access: :read_only, lifts_to: row.access }
+  "Protected, and the entry is now read-only. u undoes it."
+}
+
 // Returns what the student is asked beforehand, which is counted from what the fork has done.
 fn Model.fork(edit self, parent: Int) -> Text {
   before = self
@@ -69,8 +88,9 @@ fn Model.fork(edit self, parent: Int) -> Text {
   @pids.push(child)
   @names[child] = "{@names[parent]} child"
   for edit row in @rows {
-    if row.pid == parent and row.access is :writable and before.mappers(row.page) == [row] {
-      row.access = :copy_on_write
+    if row.pid == parent and before.mappers(row.page) == [row] {
+      if row.access is :writable { row.access = :copy_on_write }
+      if row.lifts_to == Access.writable { row.lifts_to = Access.copy_on_write }
     }
   }
 
@@ -79,7 +99,7 @@ fn Model.fork(edit self, parent: Int) -> Text {
 
   // Each of an address's three bits chooses an entry, so its first one or two name a table.
   tables = 1 + [4, 2].sum(span => Set.of(copied.map(row => row.number / span)).size)
-  turned = @rows_of(parent).count(row => not before.rows.has(row))
+  turned = @rows_of(parent).count(row => row.access is :copy_on_write and not before.rows.has(row))
   shared = copied.count(row => row.access is :writable | :shared_write)
   others = copied.size - turned - shared
   needed = copied.count(row => row.access is :copy_on_write)
@@ -155,7 +175,7 @@ fn check_mappings(edit student: Student, model: Model, position: Size) {
   })
 }
 
-// Goes to a screen where `w` writes through this entry.
+// Goes to a screen where `w` and `p` act on this entry.
 fn Student.go_to(edit self, model: Model, row: Row, way: Way) -> Text {
   if way is :by_page {
     _ = @select("pages", row.page)
@@ -168,7 +188,7 @@ fn Student.go_to(edit self, model: Model, row: Row, way: Way) -> Text {
 }
 
 type Way = by_address | by_page | by_list
-type Step = write(u8, Way) | end(u8) | undo
+type Step = write(u8, Way) | protect(u8, Way) | end(u8) | undo
 type Rows = List<samples.Row> where it.size <= 12
 
 // The model before each change, and the screen that the change was made on.
@@ -185,6 +205,15 @@ fn take_step(edit student: Student, edit model: Model, edit past: Past, step: St
       expect student.press("w").lines().last() == " {notice}"
       if model != before { past.push((before, screen)) }
     }
+    :protect(pick, way) if not model.rows.is_empty() => {
+      at = pick % model.rows.size
+      screen = student.go_to(model, model.rows[at], way)
+      notice = model.protect(at)
+      switched = student.press("p")
+      expect switched.lines().last() == " {notice}"
+      expect switched.contains("A write {model.forecast(model.rows[at])}")
+      if model != before { past.push((before, screen)) }
+    }
     :end(pick) if not model.pids.is_empty() => {
       row = pick % model.pids.size
       screen = student.select("processes", row)
@@ -197,7 +226,7 @@ fn take_step(edit student: Student, edit model: Model, edit past: Past, step: St
       expect student.press("\r").contains("Ended pid {pid}, and freed {amount(own.size)}.")
       past.push((before, screen))
     }
-    :write(_, _) | :end(_) => {}
+    :write(_, _) | :protect(_, _) | :end(_) => {}
     :undo => if past.pop() is some((earlier, screen)) {
       model = earlier
       expect student.press("u").lines().last() == " Undone."
@@ -214,7 +243,7 @@ fn check_screens(edit student: Student, model: Model, step_number: Size) {
   for position in 0..model.pids.size { check_mappings(edit student, model, position) }
 }
 
-fn start(rows: Rows, size: (Int, Int)) -> (Student, Model) {
+fn start(rows: [samples.Row], size: (Int, Int)) -> (Student, Model) {
   (built, kept) = build(rows)
   model = Model {
     pids: [1, 2, 3],
@@ -230,7 +259,7 @@ fn start(rows: Rows, size: (Int, Int)) -> (Student, Model) {
   (Student.new(App.new(built, ""), size), model)
 }
 
-test "the screens agree with a plain list through writes, endings and undos" (
+test "the screens agree with a plain list through writes, protections, endings and undos" (
   rows: Rows,
   steps: [Step; 6],
 ) {
@@ -243,9 +272,23 @@ test "the screens agree with a plain list through writes, endings and undos" (
   }
 }
 
+fn fork_process(
+  edit student: Student,
+  edit model: Model,
+  edit past: Past,
+  row: Size,
+  from_list: Bool,
+) {
+  _ = student.select("processes", row)
+  past.push((model, student.press(if from_list { "l" } else { "" })))
+  question = model.fork(model.pids[row])
+  expect dialog_text(student.press("+")) == question
+  expect student.press("\r").contains(" child (pid {model.pids[model.pids.size - 1]}) maps")
+}
+
 type LessonStep = fork(u8, from_list: Bool) | other(Step)
 
-test "each fork does what its question said, among writes, endings and undos" (
+test "each fork does what its question said, among writes, protections, endings and undos" (
   rows: Rows,
   steps: [LessonStep; 6],
 ) {
@@ -257,12 +300,7 @@ test "each fork does what its question said, among writes, endings and undos" (
   for number, step in steps {
     match step {
       :fork(pick, from_list) if not model.pids.is_empty() => {
-        row = pick % model.pids.size
-        _ = student.select("processes", row)
-        past.push((model, student.press(if from_list { "l" } else { "" })))
-        question = model.fork(model.pids[row])
-        expect dialog_text(student.press("+")) == question
-        expect student.press("\r").contains(" child (pid {model.pids[model.pids.size - 1]}) maps")
+        fork_process(edit student, edit model, edit past, pick % model.pids.size, from_list)
       }
       :fork(_, _) => {
         _ = student.select("processes", 0)
@@ -273,4 +311,27 @@ test "each fork does what its question said, among writes, endings and undos" (
 
     check_screens(edit student, model, number)
   }
+}
+
+// Steps that are drawn at random seldom come back to one entry this often.
+test "an entry is protected and forked, and then parent and child each lift and write" (
+  first: samples.Row,
+  rows: Rows,
+  way: Way,
+  is_child_first: Bool,
+) {
+  set_time_limit(120s)
+  var (student, model) = start([first] + rows, (140, 72))
+  var past: Past = []
+  take_step(edit student, edit model, edit past, :protect(0, way))
+  fork_process(edit student, edit model, edit past, first.pid - 1, from_list: false)
+  childs = model.rows.find_where(row => row.pid == 4 and row.number == first.number)
+    else panic("the child has the entry too")
+  for at in if is_child_first { [childs, 0] } else { [0, childs] } {
+    take_step(edit student, edit model, edit past, :write(u8(at), way))
+    take_step(edit student, edit model, edit past, :protect(u8(at), way))
+    take_step(edit student, edit model, edit past, :write(u8(at), way))
+  }
+
+  check_screens(edit student, model, 0)
 }

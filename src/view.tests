@@ -151,6 +151,7 @@ const all_keys: List<Text> = [
   "n",
   "l",
   "w",
+  "p",
   "+\r",
   "+",
   "k\r",

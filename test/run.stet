@@ -41,8 +41,10 @@ const trip: List<(Text, Text)> = [
   ("l\x1b[F", "0xfffffffffe0000"),
   ("+", "would need 65,535 pages. 1 page is free."),
   ("\r", "The tables hold 131,070 mappings"),
-  ("lw", "Copied to page 0xffff"),
-  ("uu", "worker (pid 2) has 65,535 mappings"),
+  ("lp", "the entry is protected"),
+  ("p", "the entry is now copy-on-write"),
+  ("w", "Copied to page 0xffff"),
+  ("uuuu", "worker (pid 2) has 65,535 mappings"),
 ]
 
 fn main() {
