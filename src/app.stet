@@ -190,8 +190,13 @@ pub fn App.write(edit self, place: Place) {
   spec faults = (old @machine).verdict(place, :write).outcome is :faults
   spec was_shared_write = (old @machine).mappings[place].access is :shared_write
   claim faults
-    or @machine.mappings[place].access
+    or @machine.mappings[place].current_access()
       == if was_shared_write { Access.shared_write } else { :writable }
+
+  // One through a protected entry faults, and so can't lift the protection.
+  claim if (old @machine).mappings[place].is_protected {
+    faults and identical(@machine, old @machine)
+  }
 
   // It changes nobody else's entry, and nobody else sees a write to a copy-on-write page.
   claim every other: Place {
@@ -230,6 +235,16 @@ pub fn App.write(edit self, place: Place) {
 // Protects the entry, or lifts its protection if it has one.
 pub fn App.switch_protection(edit self, place: Place) {
   require @machine.mappings.has(place)
+
+  // An entry with no writing to protect stays as it is. Any other is switched, as one step to undo.
+  claim if (old @machine).mappings[place].access is :read_only | :no_access {
+    identical(@machine, old @machine) and identical(@history, old @history)
+  } else {
+    @machine.is_switch_of(old @machine, place) and @can_undo_to(old self)
+  }
+
+  // The screen and the selection stay where they were.
+  claim identical(self, App { ..old self, machine: @machine, history: @history, notice: @notice })
 
   if not @machine.mappings[place].has_writing() {
     @notice = words.nothing_to_protect(@machine.mappings[place])
