@@ -49,6 +49,17 @@ Then fork the shell, and watch parent and child come apart:
 11. Move up to the shell and press `l`. Its stack is still copy-on-write, but nobody else maps it,
     so `w` makes it writable without a copy.
 
+Then protect a page from writes, as a debugger or a garbage collector would:
+
+12. Move up to the globals and press `p`. The entry is now read-only, so `w` faults.
+13. Press Enter twice to open its page. The shell's write faults, but pid 2's would still copy the
+    page. The fault comes from one entry, and not from the physical page.
+14. Press `p` again to lift the protection. The entry is copy-on-write, as it was before.
+
+`p` works wherever `w` does, on a writable, shared-write or copy-on-write entry. A child starts with
+its parent's protection, and each lifts its own. A private page that was protected during a fork
+comes back as copy-on-write, so that it stays private. Snapshots don't hold protection.
+
 Tables take no physical pages here. The totals count only the pages that processes map, and a fork
 works on a full machine. A machine with up to 20,000 mappings stays quick, forks and lists included.
 Larger ones work, but more slowly.
@@ -72,7 +83,8 @@ the writes would show in what should be a private copy.
 
 ## What's proved
 
-For every machine, whether it was invented, loaded or changed since:
+These hold for every machine, whether it was invented, loaded or changed since. A protected entry
+counts as read-only in them, except where they say otherwise.
 
 - An address's indexes, top level first, followed by its offset, are exactly its bits. So no two
   addresses choose the same indexes and offset.
@@ -83,7 +95,7 @@ For every machine, whether it was invented, loaded or changed since:
 - A physical address is the page's start plus the offset.
 - Mapping a page stores that mapping, makes the tables above it, and changes no other entry. It's
   refused, with no change, exactly when the process or the page doesn't exist, the address is mapped
-  already, or the page would be both written in place and copy-on-write.
+  already, or the page would be both written in place and copy-on-write, protections aside.
 - A page's list of mappers has every entry that maps it, once, and no others. The virtual address
   that's worked out for each one chooses that entry.
 - The total of pages in use counts each mapped page once.
@@ -94,47 +106,59 @@ For every machine, whether it was invented, loaded or changed since:
 - A write does what was predicted, and changes no other entry. One that the entry forbids always
   faults, and one to a copy-on-write page never lands on a page that another entry maps. A copy goes
   to the lowest free page. One to a writable or shared-write entry succeeds and changes no table.
-- No page is ever writable or shared-write in one entry and copy-on-write in another.
+- A write through a protected entry always faults and changes no table, and a read always succeeds.
+- Protecting an entry, or lifting its protection, keeps its page, its label and the access that
+  lifting restores. It changes no other entry, takes or frees no page, and leaves the screen and the
+  selection where they were. It's refused, with no change, exactly when the entry is no-access, or
+  read-only without being protected.
+- No page is ever writable or shared-write in one entry and copy-on-write in another, or would be if
+  any protections were lifted.
 - A process's list of mappings has each of its entries, once, by rising address, and no others. The
   count beside each is that of the other entries that map its page.
 - A fork gives the child the parent's tables, entry for entry, and selects it. In both, a writable
-  entry whose page no other entry mapped turns copy-on-write. No other entry or process changes, and
-  no page is taken or freed.
+  entry whose page no other entry mapped turns copy-on-write. A protected entry stays protected in
+  both, and the access that lifting restores turns by the same rule. No other entry or process
+  changes, and no page is taken or freed.
 - Just after a fork, no entry is writable or shared-write on a page that the parent held as
   copy-on-write, or had writable and to itself. Where the parent's entry was shared-write, or
-  writable on a page that another entry mapped, both have that same entry.
+  writable on a page that another entry mapped, both have that same entry. This goes for the access
+  that lifting restores, too.
 - The pid that's offered for a child is one more than the highest running. None is offered exactly
   when no process is chosen, or that pid would be above 2^56. Asking changes nothing in the machine.
 - The question's numbers are those of the tables that the fork copies, of the entries that it turns
   copy-on-write, leaves shared for writing or neither, of the child's copy-on-write entries, and of
   the free pages.
-- A write that changes an entry, a fork and the end of a process each leave one step to undo. Any
-  other write leaves none. Undo brings back the machine exactly as it was before that step.
+- A write that changes an entry, protecting, lifting, a fork and the end of a process each leave one
+  step to undo. Any other write, or a refusal to protect, leaves none. Undo brings back the machine
+  exactly as it was before that step.
 
 The proofs begin at a digit's value or a parsed mapping, and end at numbers and lists, before they
 become text. They cover the calls that return, and don't rule out a panic.
 
 ## What's checked as it runs
 
-That a new mapping's indexes and a chosen entry are inside their tables, that a write goes through
-an entry that exists, and that a fork's parent is running and its child's pid is unused. Only a bug
-in the program could fail one of these.
+That a new mapping's indexes and a chosen entry are inside their tables, that an entry exists when
+it's written through or protected, that only one with writing is ever protected, and that a fork's
+parent is running and its child's pid is unused. Only a bug in the program could fail one of these.
 
 ## What's only tested
 
 Reading and writing snapshots, inventing machines, what each key does, moving among entries, how
 much Backspace erases, which screen undo returns to, and everything that's drawn. That includes
-which entries are marked as possible, the reason that's given for a read or a write, the counts of
-shared pages and of processes, the list of pages that ending a process keeps, a child's name and its
-place in the list, and the warning that too few pages are free.
+which entries are marked as possible, that a protected one is shown as read-only, the reason that's
+given for a read or a write, the counts of shared pages and of processes, the list of pages that
+ending a process keeps, a child's name and its place in the list, and the warning that too few pages
+are free.
 
 - src/levels.tests loads snapshots of any shape, types all or part of an address in any process, or
   moves by the arrows and climbs from a page, and reads the screen as a student would. Every drawn
   entry, the address's bits, and the physical address or the level that failed have to agree with
   the snapshot.
-- src/model.tests writes, forks, ends processes and undoes by keys, on a small machine. Each
-  question has to match what then happens. After each step, the overview, every page's screen and
-  every list of mappings have to agree with a plain list.
+- src/model.tests writes, protects, lifts, forks, ends processes and undoes by keys, on a small
+  machine. Each question has to match what then happens. After each step, the overview, every page's
+  screen and every list of mappings have to agree with a plain list.
+- src/protection.tests protects any entries, forks and lifts every protection. That has to give the
+  machine that the fork alone would.
 - src/fork.tests has parent and child write in any order after a fork. Their private writes never
   meet and their shared ones always do, and the child's take as many pages as the question said.
 - src/view.tests checks that long names, labels and numbers push no pid, access, amount or verdict

@@ -90,6 +90,13 @@ test "the tour in README.md goes as it says" {
   expect student.press("mk\r").contains("Ended pid 4, and freed 1 page")
   expect student.press("{up}{up}l{down.repeat(3)}w")
     .contains("Wrote to page 0x06, and the entry is now writable.")
+  expect student.press("{up}{up}pw").contains("The write faulted")
+  expect list_rows(student.press("\r\r")) == [
+    "1 shell 0x0500 globals read-only succeeds faults",
+    "2 shell child 0x0500 globals copy-on-write succeeds copies",
+  ]
+
+  expect student.press("p").contains("Lifted the protection, and the entry is now copy-on-write.")
 }
 
 const full_machine = """
