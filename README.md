@@ -83,8 +83,11 @@ the writes would show in what should be a private copy.
 
 ## What's proved
 
-These hold for every machine, whether it was invented, loaded or changed since. A protected entry
-counts as read-only in them, except where they say otherwise.
+These hold for every machine, whether it was invented, loaded or changed since. The proofs cover
+what the program works out. Reading keys and snapshots, and drawing the answers, are only tested.
+The proofs don't rule out a crash.
+
+### Addresses
 
 - An address's indexes, top level first, followed by its offset, are exactly its bits. So no two
   addresses choose the same indexes and offset.
@@ -93,47 +96,67 @@ counts as read-only in them, except where they say otherwise.
 - Given an index for each level, a lookup finds a page exactly when one is mapped there, and it's
   that page. Otherwise it names the first level whose entry is empty.
 - A physical address is the page's start plus the offset.
-- Mapping a page stores that mapping, makes the tables above it, and changes no other entry. It's
-  refused, with no change, exactly when the process or the page doesn't exist, the address is mapped
-  already, or the page would be both written in place and copy-on-write, protections aside.
+
+### Pages and who maps them
+
+- Adding a mapping stores it, makes the tables above it, and changes no other entry.
+- A mapping is refused, with no change, exactly when its process or page doesn't exist, its address
+  is mapped already, or it would break the next rule.
+- No page is ever writable or shared-write in one entry and copy-on-write in another. That would
+  hold even if every protection were lifted.
 - A page's list of mappers has every entry that maps it, once, and no others. The virtual address
-  that's worked out for each one chooses that entry.
+  that's worked out for each one leads to that entry.
+- A process's list of mappings has each of its entries, once, by rising address, and no others. Each
+  comes with the right count of other entries that map its page.
 - The total of pages in use counts each mapped page once.
 - Ending a process frees exactly the pages that it maps and nobody else does, lists each once, and
   changes nobody else's tables.
-- An access copies the page exactly when it's a write to a copy-on-write page that another entry
-  maps, and a page is free. It faults only if none is free for that copy, or the entry forbids it.
-- A write does what was predicted, and changes no other entry. One that the entry forbids always
-  faults, and one to a copy-on-write page never lands on a page that another entry maps. A copy goes
-  to the lowest free page. One to a writable or shared-write entry succeeds and changes no table.
-- A write through a protected entry always faults and changes no table, and a read always succeeds.
-- Protecting an entry, or lifting its protection, keeps its page, its label and the access that
-  lifting restores. It changes no other entry, takes or frees no page, and leaves the screen and the
-  selection where they were. It's refused, with no change, exactly when the entry is no-access, or
-  read-only without being protected.
-- No page is ever writable or shared-write in one entry and copy-on-write in another, or would be if
-  any protections were lifted.
-- A process's list of mappings has each of its entries, once, by rising address, and no others. The
-  count beside each is that of the other entries that map its page.
-- A fork gives the child the parent's tables, entry for entry, and selects it. In both, a writable
-  entry whose page no other entry mapped turns copy-on-write. A protected entry stays protected in
-  both, and the access that lifting restores turns by the same rule. No other entry or process
-  changes, and no page is taken or freed.
-- Just after a fork, no entry is writable or shared-write on a page that the parent held as
-  copy-on-write, or had writable and to itself. Where the parent's entry was shared-write, or
-  writable on a page that another entry mapped, both have that same entry. This goes for the access
-  that lifting restores, too.
-- The pid that's offered for a child is one more than the highest running. None is offered exactly
-  when no process is chosen, or that pid would be above 2^56. Asking changes nothing in the machine.
-- The question's numbers are those of the tables that the fork copies, of the entries that it turns
-  copy-on-write, leaves shared for writing or neither, of the child's copy-on-write entries, and of
-  the free pages.
-- A write that changes an entry, protecting, lifting, a fork and the end of a process each leave one
-  step to undo. Any other write, or a refusal to protect, leaves none. Undo brings back the machine
-  exactly as it was before that step.
 
-The proofs begin at a digit's value or a parsed mapping, and end at numbers and lists, before they
-become text. They cover the calls that return, and don't rule out a panic.
+### Reads and writes
+
+A protected entry counts as read-only here.
+
+- A read or a write faults exactly when the entry forbids it, or it needs a copy and no page is
+  free.
+- Only a write to a copy-on-write page that another entry maps needs a copy. The copy goes to the
+  lowest free page.
+- A write to a copy-on-write page never lands on a page that another entry maps.
+- A write to a writable or shared-write entry succeeds and changes no table.
+- A write does what was predicted, and changes no other entry.
+
+### Protection
+
+- A write through a protected entry always faults and changes no table, and a read always succeeds.
+- Protecting an entry, or lifting its protection, changes only whether that entry is protected. It
+  takes or frees no page, and leaves the screen and the selection where they were.
+- Protecting is refused, with no change, exactly when the entry has no writing to protect: it's
+  no-access, or read-only without being protected.
+
+### Forks
+
+- A fork gives the child the parent's tables, entry for entry, and selects the child. It changes no
+  other process, and takes or frees no page.
+- A writable entry turns copy-on-write, in parent and child, if it was the only entry that mapped
+  its page. Every other entry stays as it was.
+- Just after a fork, nobody can write in place to a page whose entry turned, or that the parent
+  already held as copy-on-write.
+- Parent and child both go on writing in place through a shared-write entry, or a writable one whose
+  page another entry mapped. That other entry may be the parent's own, so a writable page that the
+  parent maps twice doesn't stay private.
+- A protected entry stays protected in both. The rules above apply to the access that it gets back
+  when the protection is lifted.
+- The pid that's offered for a child is one more than the highest running. One is always offered if
+  a process is selected, unless it would be above 2^56.
+- The question before a fork changes nothing in the machine, and its numbers are right: the tables
+  copied, the entries that turn copy-on-write, stay shared for writing or do neither, the child's
+  copy-on-write entries, and the free pages. It counts a protected entry as read-only, so the child
+  may need more pages than it says once a protection is lifted.
+
+### Undo
+
+- Each of these leaves one step to undo: a write that changes an entry, protecting, lifting, a fork
+  and the end of a process. Any other write, or a refusal to protect, leaves none.
+- Undo brings back the machine exactly as it was before that step.
 
 ## What's checked as it runs
 
