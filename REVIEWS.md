@@ -37,3 +37,34 @@ Each of these may be deliberate.
    says "Protected, and the entry is now read-only" until the next key.
 6. **Should `#` inside a word start a comment?** `process 3 C# compiler` loads as "C", with no
    warning.
+
+## 2027-01-09, at 6449153
+No bug found. This review looked where the one above didn't.
+
+### What I tried
+All of it on the built program, and the screens on a real terminal.
+- Ctrl-Z with a resize before `fg`, Ctrl-C, four signals while a question was open, and closing the
+  terminal. Also no `TERM`, the C locale, and redirected input and output.
+- Snapshots reached through a link, a loop of links or `<(…)`, and one replaced while in use. Names
+  and labels that look like snapshot lines, one address or pid spelled two ways, numbers too large
+  for 64 bits, and the lowest and highest seeds.
+- Going back to a page whose selected entry had since been copied away. The focus and selection
+  after help, a resize, an empty undo, and undoing a fork that was reached from a physical page.
+- A bad paste and then a good one, pastes in binary, and one of 200,000 digits. Joined emoji,
+  combining marks and right-to-left overrides in names and labels.
+- 100 processes with 20,000 scattered mappings, at 240 by 110: under 0.1 s to move a row, and about
+  0.35 s to ask and fork. Also 1,000 screens to go back through, and 1,000 forks in a row.
+
+### For the owner to decide
+The six questions above are still open. Each of these may be deliberate too.
+
+7. **Should a piped snapshot open on the screen?** On a terminal, run
+   `tmp/main --seed 7 --print | tmp/main /dev/stdin`. It exits 1 with "can't use the terminal: the
+   path or the operation is invalid", which doesn't say that the pipe is the trouble. README.md
+   doesn't promise pipes, and `tmp/main <(tmp/main --seed 7 --print)` works.
+8. **Should a paste be read as bits while the screen says "type it in binary"?** In
+   examples/fork.txt, press Enter and Tab. Pasting `0000010110100111`, which is 0x05a7, is refused,
+   and pasting `101` looks up 0x0101 with no message. NOTES.md says that a paste is always hex.
+
+Question 2, on undo's memory, applies to small machines as well. In examples/fork.txt, 1,000 forks
+by `+` and Enter took the program to 1.7 GB, with only 4,011 mappings.
