@@ -9,6 +9,9 @@ pub const down = "\x1b[B"
 pub const right = "\x1b[C"
 pub const left = "\x1b[D"
 
+// What a terminal sends when this text is pasted.
+pub fn paste(text: Str) -> Text { "\x1b[200~{text}\x1b[201~" }
+
 const fork_example: [u8] = embed "../examples/fork.txt"
 
 pub data Student { app: App, session: ui.Session }

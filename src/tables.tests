@@ -1,5 +1,5 @@
 import ./invent
-import ./screens { after, down, left, right, screen_of }
+import ./screens { Student, after, down, fork_app, left, one_line, paste, right, screen_of }
 import ./snapshot
 
 test "a whole address is translated, however it's entered" {
@@ -123,4 +123,24 @@ test "an address means the same, typed or pasted, however it's spelled" (
   typed = screen_of(App.new(lonely, ""), spelled)
   expect typed.contains("Address 0x{digits} in a")
   expect typed == screen_of(App.new(lonely, ""), "\x1b[200~{spelled}\x1b[201~")
+}
+
+test "a paste is read in the base that typing uses, unless it starts with 0x" {
+  var student = Student.new(fork_app())
+  expect student.press("\r\t").contains("type it in binary")
+  for digits in ["0000010110100111", "10110100111", "0x5a7"] {
+    expect student.press("x{paste(digits)}").contains("0x05a7 → physical 0x04a7")
+  }
+
+  short = one_line(student.press(paste("101")))
+  expect short.contains("Address 0x0005 in") and short.contains("stopped at level 3.")
+
+  (digits, base) =
+    each(("102", "binary"), ("05a7", "binary"), ("10000000000000000", "binary"), ("0x10000", "hex"))
+  expect student.press(paste(digits)).lines().last() == " That isn't a 16-bit address in {base}."
+  expect one_line(student.press(" ")) == short
+
+  from_overview = student.press("m{paste("1111111100000000")}")
+  expect from_overview.contains("(pid 1)") and from_overview.contains("0xff00 → physical 0x0600")
+  expect student.press("\t{paste("101")}").contains("Address 0x0101 in")
 }
