@@ -1,4 +1,5 @@
 import ./invent
+import ./prefix { Radix }
 import ./screens { Student, after, down, fork_app, left, one_line, paste, right, screen_of }
 import ./snapshot
 
@@ -143,4 +144,54 @@ test "a paste is read in the base that typing uses, unless it starts with 0x" {
   from_overview = student.press("m{paste("1111111100000000")}")
   expect from_overview.contains("(pid 1)") and from_overview.contains("0xff00 → physical 0x0600")
   expect student.press("\t{paste("101")}").contains("Address 0x0101 in")
+}
+
+// A student whose machine has this shape, on the overview or in the tables, and typing in this
+// base.
+fn typing_in(radix: Radix, shape: Shape, is_on_overview: Bool) -> Student {
+  var lonely = Machine.new(shape, 1)
+  lonely.add_process(1, "a")
+  var student = Student.new(App.new(lonely, ""))
+  expect student.press(if radix is :binary { "\r\t" } else { "\r" })
+    .contains("type it in {radix.name}")
+  if is_on_overview { _ = student.press("m") }
+  student
+}
+
+test "a paste looks up what typing all its digits would, in either base and on either screen" (
+  shape: Shape,
+  number: u64,
+  radix: Radix,
+  is_on_overview: Bool,
+) {
+  address = Int(number % (1 << shape.address_bits()))
+  base = 1 << radix.digit_bits
+  digits = address.to_radix(base, shape.address_bits().ceil_div(radix.digit_bits))
+  var typist = typing_in(radix, shape, is_on_overview)
+  typed = typist.press(digits)
+  expect typed.contains("Address {shape.address_text(address)} in a")
+
+  for spelling in [digits, address.to_radix(base), "0x{address.hex(1)}", "0X{address.hex(1)}"] {
+    var student = typing_in(radix, shape, is_on_overview)
+    expect student.press(paste(spelling)) == typed
+  }
+}
+
+test "a paste that's no address names the base that it was read in, and changes nothing" (
+  shape: Shape,
+  excess: u8,
+  radix: Radix,
+  is_on_overview: Bool,
+) {
+  bits = shape.address_bits()
+  base = 1 << radix.digit_bits
+  too_large = (1 << bits) + Int(excess)
+  var student = typing_in(radix, shape, is_on_overview)
+  before = student.press(if is_on_overview { "" } else { "1" })
+  for text in [too_large.to_radix(base), base.to_radix(17), "", "0x", "0x{too_large.hex(1)}"] {
+    read_in = if text.starts_with("0x") { "hex" } else { radix.name }
+    expect student.press(paste(text)).lines().last()
+      == " That isn't a {bits}-bit address in {read_in}."
+    expect student.press(" ") == before
+  }
 }
