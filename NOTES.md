@@ -20,11 +20,14 @@ None.
 9. The list of mappings shows each of the process's entries once, and agrees with its tables.
 10. A write through a protected entry always faults, and a read always succeeds.
 11. Protecting or lifting takes no page, frees none, and changes no address's translation.
+12. Pasting an address's digits looks up the same address as typing them all would.
 
 ## Other rules
 - Levels are numbered from 1, at the top table.
 - An address is typed from its first digit, so its leading zeros are needed. A pasted one is a
-  whole number in hex, and may leave them out.
+  whole number, and may leave them out.
+- A paste is read in the base that typing uses, on the overview too, but one that starts with `0x`
+  is always hex. A refusal names the base that it was read in, and changes nothing.
 - A hex digit that's shown as `?` has only some of its bits set, and typing replaces it.
 - A process that maps a page twice is still its only user, so ending it frees the page. But a write
   to either entry, if it's copy-on-write, makes a copy.

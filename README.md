@@ -177,6 +177,7 @@ are free.
   moves by the arrows and climbs from a page, and reads the screen as a student would. Every drawn
   entry, the address's bits, and the physical address or the level that failed have to agree with
   the snapshot.
+- src/tables.tests pastes any address in either base, and expects the screen that typing it gives.
 - src/model.tests writes, protects, lifts, forks, ends processes and undoes by keys, on a small
   machine. Each question has to match what then happens. After each step, the overview, every page's
   screen and every list of mappings have to agree with a plain list.

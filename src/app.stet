@@ -121,16 +121,19 @@ pub fn App.clear_address(edit self) {
   }
 }
 
-// A pasted address is a whole number in hex, so it may leave out its leading zeros.
+// A pasted address is a whole number, so it may leave out its leading zeros. It's in the base that
+// typing uses, unless it starts with 0x.
 pub fn App.paste_address(edit self, text: Str) {
   bits = @machine.shape.address_bits()
-  digits = text.trim().lower_ascii()
-  if digits.trim_prefix("0x").parse_digits(16) is some(address) and address < 1 << bits {
+  pasted = text.trim().lower_ascii()
+  radix: Radix = if pasted.starts_with("0x") { :hex } else { @radix }
+  number = pasted.trim_prefix("0x").parse_digits(1 << radix.digit_bits)
+  if number is some(address) and address < 1 << bits {
     if @screen is :overview { @open_selected_process() }
     :tables(descent) = edit @screen else return
-    descent = Descent.of_address(@machine, descent.pid, :hex, address)
+    descent = Descent.of_address(@machine, descent.pid, radix, address)
   } else {
-    @notice = "That isn't a {bits}-bit address in hex."
+    @notice = "That isn't a {bits}-bit address in {radix.name}."
   }
 }
 
