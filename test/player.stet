@@ -3,6 +3,7 @@ import exec
 import io
 import settings
 import tasks
+import unix { Process }
 import extra/tui
 
 // `screen` is a terminal emulator, which plays the program's output.
@@ -35,11 +36,18 @@ pub fn Player.press(edit self, keys: Str, expected: Str) {
   }
 }
 
-pub fn Player.quit(take self) {
+// Returns the most memory that the program took, in MB.
+pub fn Player.quit(take self) -> Int {
   terminal = Exec.stream(@child, :input) else panic("it has no terminal")
   terminal.add("q".bytes)
 
   // Read to the end, since it can't end while the terminal's buffer is full.
   while tasks.limit_waits(10s, () => terminal.next()) is not none {}
+  _ = Exec.wait_without_reaping(@child)
+  :ok(_, _, peak) = Exec.resource_usage(@child) else panic("its memory can't be read")
   if not exec.wait_for_end(@child) is :exited(0) { panic("it didn't end cleanly") }
+
+  // A child's peak is only reported if it's above this script's own.
+  :ok(_, _, own_peak) = Process.resource_usage() else panic("this script's memory can't be read")
+  (peak else own_peak) / 1_000_000
 }

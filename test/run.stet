@@ -36,5 +36,5 @@ const trip: List<(Text, Text)> = [
 fn main() {
   var player = Player.start(largest_snapshot())
   for (keys, expected) in trip { player.press(keys, expected) }
-  player.quit()
+  _ = player.quit()
 }
