@@ -1,3 +1,4 @@
+import sim
 import ./screens { Student, after, after_loading, dialog_text, down, fork_app, right, screen_of }
 import ./snapshot
 
@@ -88,6 +89,18 @@ test "after undo, keys do what they would have done before the change" (choices:
     unchanged.app.radix = student.app.radix
     for key in [" ", "\x1b", "m", "\t"] { expect student.press(key) == unchanged.press(key) }
   }
+}
+
+// The state is copied for every key, and its screens for every step to undo.
+test "a copy of the state costs no more after a long session" (choices: [u8; 4]) {
+  set_time_limit(120s)
+  keys = choices.map(choice => steps[choice % steps.size]).join("")
+  var student = Student.new(fork_app())
+  _ = student.press(keys.repeat(20))
+
+  var kept = fork_app()
+  expect sim.bytes_allocated(() => { kept = copy student.app }) < 500
+  expect kept.screen == student.app.screen
 }
 
 test "with nothing to undo, the focus stays where it is" {

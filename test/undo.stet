@@ -53,7 +53,49 @@ fn fork_again_and_again() {
   quit_under(player, 200, "1,000 forks")
 }
 
+const down = "\x1b[B"
+const rounds = 50
+
+// `approach` is the keys that lead to a step, `keys` make one, and `notice` is what's said of it.
+data Step { approach: Text, keys: Text, notice: Text }
+
+const each_kind_of_step = [
+  Step { approach: "l", keys: "{down}p", notice: "Protected" },
+  Step { approach: "{down}l", keys: "{down}w", notice: "Copied" },
+  Step { approach: "{down}{down}l", keys: "{down}w", notice: "Wrote" },
+  Step { approach: "{down}{down}{down}", keys: "+\r", notice: "Forked" },
+  Step { approach: "{down}{down}{down}", keys: "k\r", notice: "Ended" },
+]
+
+// The large machine, with room for each kind of step to change a little of it, again and again.
+fn varied_snapshot() -> Text {
+  var text = large_snapshot() + "process 2 sharer\n"
+  for number in 0..=rounds { text.add("{number << 12} 20000 copy-on-write\n") }
+  text.add("process 3 loner\n")
+  for number in 0..=rounds { text.add("{number << 12} {21_000 + number} copy-on-write\n") }
+  for pid in 4..4 + rounds { text.add("process {pid} small\n0 {22_000 + pid} writable\n") }
+  text
+}
+
+fn player_after(step: Step, count: Size) -> Player {
+  var player = Player.start(varied_snapshot())
+  player.press(step.approach, "")
+  for _ in 0..count {
+    player.press(step.keys, step.notice)
+    player.press(" ", "q quit")
+  }
+
+  player
+}
+
+// The machine takes over 3 MB, so this leaves room for a few copies of it, and not for one a step.
+fn repeat_small_step(step: Step) {
+  allowed = player_after(step, 2).quit() + 15
+  quit_under(player_after(step, rounds), allowed, "{rounds} times {step.notice}")
+}
+
 fn main() {
+  for step in each_kind_of_step { repeat_small_step(step) }
   hold_p_down()
   fork_again_and_again()
 }
