@@ -2,6 +2,7 @@
 import ./descent { Descent }
 import ./machine { Access, Entry, Machine, Page, Pid, Place }
 import ./prefix { Radix }
+import ./stack { Stack }
 import ./words
 
 pub type Screen =
@@ -20,26 +21,26 @@ pub type Move = down_a_level | up_a_level | previous_entry | next_entry | next_u
 pub data Checkpoint {
   machine: Frozen<Machine>,
   screen: Screen,
-  trail: List<Screen>,
+  trail: Stack<Screen>,
   pane: Pane,
   process_row: Size,
   page_cursor: Page,
 }
 
 pub data App {
-  // The state is copied for every key, so the machine is shared and not held directly.
+  // The state is copied for every key, so the machine and all that grows are shared by the copies.
   machine: Frozen<Machine>,
   source: Text,  // where the machine came from, such as "seed 7"
   screen: Screen = :overview,
-  trail: List<Screen> = [],  // the screens that led to this one
-  pane: Pane = :processes,   // the one that has the focus, or had it when the overview was left
+  trail: Stack<Screen> = Stack(),  // the screens that led to this one
+  pane: Pane = :processes,  // the one that has the focus, or had it when the overview was left
   process_row: Size = 0,
   page_cursor: Page = 0,
   radix: Radix = :hex,
   to_end: Pid? = none,          // the process that the student is being asked about
   to_fork: (Pid, Pid)? = none,  // the same for a fork, with the pid that its child would have
   shows_help: Bool = false,
-  history: List<Checkpoint> = [],
+  history: Stack<Checkpoint> = Stack(),
   notice: Text = "",  // what the last key did, or why it did nothing
 }
 
@@ -58,7 +59,7 @@ pub fn App.go_back(edit self) {
 }
 
 pub fn App.go_to_overview(edit self) {
-  @trail.clear()
+  @trail = Stack()
   @screen = :overview
 }
 
@@ -162,17 +163,17 @@ fn App.checkpoint(edit self) {
 
 // Whether there's one more step to undo than there was `before`, which leads back to that machine.
 spec fn App.can_undo_to(self, before: App) -> Bool {
-  @history.size == before.history.size + 1
-    and identical(@history[..before.history.size], before.history[..])
-    and identical(@history[before.history.size].machine, before.machine)
+  @history.items().last() is some(step)
+    and identical(@history.items(), before.history.items() + [step])
+    and identical(step.machine, before.machine)
 }
 
 // The screens go back too, since the newer ones may not make sense on the older machine.
 pub fn App.undo(edit self) {
-  claim match (old @history).last() {
+  claim match (old @history).items().last() {
     some(step) => identical(@machine, step.machine)
-      and identical(@history[..], (old @history)[..(old @history).size - 1])
-    none => identical(@machine, old @machine) and @history.is_empty()
+      and identical(@history.items() + [step], (old @history).items())
+    none => identical(@machine, old @machine) and @history.items().is_empty()
   }
 
   earlier = @history.pop() else return @notice.add("There's nothing to undo.")

@@ -69,6 +69,12 @@ const steps: List<Text> = [
   "+\r",
 ]
 
+fn App.steps_to_undo(self) -> Size {
+  var history = copy @history, count = 0
+  while history.pop() is not none { count += 1 }
+  count
+}
+
 test "after undo, keys do what they would have done before the change" (choices: [u8; 12]) {
   set_time_limit(120s)
   var student = Student.new(fork_app()), pressed = ""
@@ -76,7 +82,7 @@ test "after undo, keys do what they would have done before the change" (choices:
   for choice in choices {
     keys = steps[choice % steps.size]
     _ = student.press(keys)
-    if student.app.history.size > before_changes.size { before_changes.push(pressed) }
+    if student.app.steps_to_undo() > before_changes.size { before_changes.push(pressed) }
     pressed.add(keys)
   }
 
