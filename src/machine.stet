@@ -1,6 +1,7 @@
 // A snapshot of a machine: its processes, their tables, and the physical pages that those lead to.
-part access, fork, protection, sharing
+part access, change, fork, protection, sharing
 
+import ./patch { Patch }
 import ./shape { Route, Shape }
 
 pub type Pid = Size
