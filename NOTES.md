@@ -21,6 +21,7 @@ None.
 10. A write through a protected entry always faults, and a read always succeeds.
 11. Protecting or lifting takes no page, frees none, and changes no address's translation.
 12. Pasting an address's digits looks up the same address as typing them all would.
+13. Undo brings back the machine exactly as it was, however many steps were made.
 
 ## Other rules
 - Levels are numbered from 1, at the top table.
@@ -36,6 +37,8 @@ None.
 - A fault changes nothing, and doesn't end the process.
 - A write, a fork, the end of a process, protecting and lifting really happen, and can be undone
   without limit. They never touch the snapshot's file.
+- A step to undo costs memory for what it changed, and not for the whole machine. A long history
+  slows no key.
 - A fork turns a writable entry copy-on-write, in parent and child, if no other entry mapped its
   page before. If one did, even in the same process, it stays writable. Every other access stays.
 - The child's pid is one more than the highest running, and its name is the parent's with " child"

@@ -156,18 +156,21 @@ A protected entry counts as read-only here.
 
 - Each of these leaves one step to undo: a write that changes an entry, protecting, lifting, a fork
   and the end of a process. Any other write, or a refusal to protect, leaves none.
-- Undo brings back the machine exactly as it was before that step.
+- Undo brings back the machine exactly as it was before that step, with its processes in the same
+  order, however many steps were made.
 
 ## What's checked as it runs
 
 That a new mapping's indexes and a chosen entry are inside their tables, that an entry exists when
-it's written through or protected, that only one with writing is ever protected, and that a fork's
-parent is running and its child's pid is unused. Only a bug in the program could fail one of these.
+it's written through or protected, that only one with writing is ever protected, that a fork's
+parent is running and its child's pid is unused, and that the entries which undo keeps are there.
+Only a bug in the program could fail one of these.
 
 ## What's only tested
 
 Reading and writing snapshots, inventing machines, what each key does, moving among entries, how
-much Backspace erases, which screen undo returns to, and everything that's drawn. That includes
+much Backspace erases, which screen undo returns to, the memory that it takes, and everything
+that's drawn. That includes
 which entries are marked as possible, that a protected one is shown as read-only, the reason that's
 given for a read or a write, the counts of shared pages and of processes, the list of pages that
 ending a process keeps, a child's name and its place in the list, and the warning that too few pages
@@ -188,3 +191,5 @@ are free.
 - src/view.tests checks that long names, labels and numbers push no pid, access, amount or verdict
   out of a sentence at 80 by 24, and that no key, click, paste or resize causes a panic.
 - test/run.stet plays the largest machine on a real terminal.
+- test/undo.stet repeats each kind of step on a large machine, and expects the memory to stay level.
+  It also makes and undoes 1,000 changes of protection and 1,000 forks, in under 200 MB.

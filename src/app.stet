@@ -1,6 +1,6 @@
 // What the student is looking at, and what they can do. This module knows nothing about drawing.
 import ./descent { Descent }
-import ./machine { Access, Entry, Machine, Page, Pid, Place }
+import ./machine { Access, Change, Entry, Machine, Page, Pid, Place }
 import ./prefix { Radix }
 import ./stack { Stack }
 import ./words
@@ -17,9 +17,9 @@ pub type Pane = processes | pages
 // The ways to move through the tables without typing.
 pub type Move = down_a_level | up_a_level | previous_entry | next_entry | next_used_entry
 
-// The machine before a change, and where the student stood when they made it.
+// A change to the machine, and where the student stood when they made it.
 pub data Checkpoint {
-  machine: Frozen<Machine>,
+  change: Change,
   screen: Screen,
   trail: Stack<Screen>,
   pane: Pane,
@@ -27,21 +27,28 @@ pub data Checkpoint {
   page_cursor: Page,
 }
 
-pub data App {
-  // The state is copied for every key, so the machine and all that grows are shared by the copies.
-  machine: Frozen<Machine>,
-  source: Text,  // where the machine came from, such as "seed 7"
-  screen: Screen = :overview,
-  trail: Stack<Screen> = Stack(),  // the screens that led to this one
-  pane: Pane = :processes,  // the one that has the focus, or had it when the overview was left
-  process_row: Size = 0,
-  page_cursor: Page = 0,
-  radix: Radix = :hex,
-  to_end: Pid? = none,          // the process that the student is being asked about
-  to_fork: (Pid, Pid)? = none,  // the same for a fork, with the pid that its child would have
-  shows_help: Bool = false,
-  history: Stack<Checkpoint> = Stack(),
-  notice: Text = "",  // what the last key did, or why it did nothing
+// The state is copied for every key, so the copies share the machine and all that grows.
+pub type App {
+  pub readonly machine: Frozen<Machine>,
+  pub readonly history: Stack<Checkpoint> = Stack(),
+  pub source: Text,  // where the machine came from, such as "seed 7"
+  pub screen: Screen = :overview,
+  pub trail: Stack<Screen> = Stack(),  // the screens that led to this one
+  pub pane: Pane = :processes,  // the one that has the focus, or had it when the overview was left
+  pub process_row: Size = 0,
+  pub page_cursor: Page = 0,
+  pub radix: Radix = :hex,
+  pub to_end: Pid? = none,          // the process that the student is being asked about
+  pub to_fork: (Pid, Pid)? = none,  // the same for a fork, with the pid that its child would have
+  pub shows_help: Bool = false,
+  pub notice: Text = "",  // what the last key did, or why it did nothing
+}
+  claim leads_to(@history.items(), @machine)
+
+// Whether each step led to the machine that the next one started from, and the last to this one.
+spec fn leads_to(steps: [Checkpoint], machine: Machine) -> Bool {
+  last = steps.last() else return true
+  last.change.led_to(machine) and leads_to(steps[..steps.size - 1], last.change.before)
 }
 
 pub fn App.new(take machine: Machine, source: Str) -> App {
@@ -150,34 +157,39 @@ pub fn App.move(edit self, move: Move) {
   }
 }
 
-fn App.checkpoint(edit self) {
+// Replaces the machine, as one step to undo.
+fn App.step_to(edit self, take changed: Machine) {
+  proved require changed.shape == @machine.shape and changed.page_count == @machine.page_count
+
   @history.push(Checkpoint {
-    machine: @machine,
+    change: changed.change_since(@machine),
     screen: @screen,
     trail: @trail,
     pane: @pane,
     process_row: @process_row,
     page_cursor: @page_cursor,
   })
+
+  @machine = Frozen.of(changed)
 }
 
 // Whether there's one more step to undo than there was `before`, which leads back to that machine.
 spec fn App.can_undo_to(self, before: App) -> Bool {
   @history.items().last() is some(step)
     and identical(@history.items(), before.history.items() + [step])
-    and identical(step.machine, before.machine)
+    and identical(step.change.before, before.machine)
 }
 
 // The screens go back too, since the newer ones may not make sense on the older machine.
 pub fn App.undo(edit self) {
   claim match (old @history).items().last() {
-    some(step) => identical(@machine, step.machine)
+    some(step) => @machine.is_same_as(step.change.before)
       and identical(@history.items() + [step], (old @history).items())
     none => identical(@machine, old @machine) and @history.items().is_empty()
   }
 
   earlier = @history.pop() else return @notice.add("There's nothing to undo.")
-  @machine = earlier.machine
+  @machine = Frozen.of(@machine.reverted(earlier.change))
   @screen = earlier.screen
   @trail = earlier.trail
   @pane = earlier.pane
@@ -229,8 +241,9 @@ pub fn App.write(edit self, place: Place) {
   // Only a copy-on-write entry is changed by a write, so nothing else leaves a step to undo.
   verdict = @machine.verdict(place, :write)
   if verdict is :must_copy | :last_mapper {
-    @checkpoint()
-    _ = @machine.edit_value(machine => machine.write(place))
+    var changed = copy @machine.value
+    _ = changed.write(place)
+    @step_to(changed)
   }
 
   @notice = words.written(verdict, @machine.mappings[place].page)
@@ -255,8 +268,9 @@ pub fn App.switch_protection(edit self, place: Place) {
     return
   }
 
-  @checkpoint()
-  @machine.edit_value(machine => machine.switch_protection(place))
+  var changed = copy @machine.value
+  changed.switch_protection(place)
+  @step_to(changed)
   @notice = words.protection_switched(@machine.mappings[place])
 }
 
@@ -272,8 +286,9 @@ pub fn App.end_process(edit self, pid: Pid) {
   }
 
   @to_end = none
-  @checkpoint()
-  freed = @machine.edit_value(machine => machine.end_process(pid))
+  var changed = copy @machine.value
+  freed = changed.end_process(pid)
+  @step_to(changed)
   @notice = "Ended pid {pid}, and freed {words.page_amount(@machine, freed.size)}. u undoes it."
 }
 
@@ -299,8 +314,9 @@ pub fn App.fork(edit self, parent: Pid, child: Pid) {
   claim @selected_pid() == child
 
   @to_fork = none
-  @checkpoint()
-  @machine.edit_value(machine => machine.fork(parent, child))
+  var changed = copy @machine.value
+  changed.fork(parent, child)
+  @step_to(changed)
   @go_to_overview()
   @pane = :processes
   @process_row = @machine.names.position(child) else panic("the child is running")

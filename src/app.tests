@@ -97,6 +97,24 @@ test "after undo, keys do what they would have done before the change" (choices:
   }
 }
 
+test "undo brings back each earlier machine, however many steps were made" (choices: [u8; 40]) {
+  set_time_limit(120s)
+  var student = Student.new(fork_app())
+  var machines: List<Frozen<Machine>> = [student.app.machine]
+  for choice in choices {
+    _ = student.press(steps[choice % steps.size])
+    if student.app.steps_to_undo() == machines.size { machines.push(student.app.machine) }
+  }
+
+  for _, earlier in reverse machines {
+    expect student.app.machine == earlier
+      and student.app.machine.names.keys() == earlier.names.keys()
+    _ = student.press("u")
+  }
+
+  expect student.app.notice == "There's nothing to undo."
+}
+
 // The state is copied for every key, and its screens for every step to undo.
 test "a copy of the state costs no more after a long session" (choices: [u8; 4]) {
   set_time_limit(120s)

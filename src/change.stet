@@ -47,7 +47,7 @@ pub fn Machine.reverted(self, change: Change) -> Machine {
 
   mappings = patch.earlier_map(@mappings, change.mappings, proof_only(change.before.mappings))
   Machine {
-    shape: @shape,
+    shape: copy @shape,
     page_count: @page_count,
     names: patch.earlier_map(@names, change.names, proof_only(change.before.names)),
     tables: patch.earlier_set(@tables, change.tables, proof_only(change.before.tables)),
