@@ -128,3 +128,34 @@ test "a stack that's protected through a fork lifts to copy-on-write, in parent 
   expect after(keys).contains("Lifted the protection, and the entry is now copy-on-write.")
   expect after("{keys}w").contains("0xff00 → physical 0x0700")
 }
+
+test "the question about a fork counts protected entries, and the pages that they'd need" {
+  counts = "0 entries turn copy-on-write. 0 entries stay shared for writing. "
+    + "2 entries are protected. 2 other entries don't change. "
+    + "To write to all its copy-on-write entries, "
+    + "the child would need 0 pages, or 2 with its protection lifted."
+  start = "The child would be pid 4. It gets a copy of 7 tables, but of no page."
+
+  var student = Student.new(fork_app())
+  asked = student.press("0500pxff00pm+")
+  expect asked.contains("│ 2 entries are protected.  ")
+  expect dialog_text(asked)
+    == "{start} {counts} 1 page is free. Too few pages are free, so some writes would fault."
+  expect dialog_text(student.press("\x1b{down}k\r{up}+")) == "{start} {counts} 2 pages are free."
+
+  expect student.press("\r0500pxff00p").contains("in shell child (pid 4)")
+  expect student.press("x0500w").contains("Copied to page 0x03")
+  expect student.press("xff00w").contains("Copied to page 0x07")
+}
+
+test "a protected shared-write entry needs no page once it's lifted" {
+  var student = Student.new(App.new(invent.from_seed(7), ""))
+  rows = list_rows(student.press(""))
+  server = rows.find_where(row => row.starts_with("12 server")) else panic("it's running")
+  expect dialog_text(student.press("{down.repeat(server)}013000px60b000pm+"))
+    == "The child would be pid 33. It gets a copy of 15 tables, but of no page. "
+      + "3 entries turn copy-on-write. 1 entry stays shared for writing. "
+      + "2 entries are protected. 8 other entries don't change. "
+      + "To write to all its copy-on-write entries, "
+      + "the child would need 4 pages, or 5 with its protection lifted. 17 pages are free."
+}
