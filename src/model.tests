@@ -101,18 +101,26 @@ fn Model.fork(edit self, parent: Int) -> Text {
   tables = 1 + [4, 2].sum(span => Set.of(copied.map(row => row.number / span)).size)
   turned = @rows_of(parent).count(row => row.access is :copy_on_write and not before.rows.has(row))
   shared = copied.count(row => row.access is :writable | :shared_write)
-  others = copied.size - turned - shared
+  protected = copied.count(row => row.lifts_to is not none)
+  others = copied.size - turned - shared - protected
   needed = copied.count(row => row.access is :copy_on_write)
+  lifted = needed + copied.count(row => row.lifts_to == Access.copy_on_write)
   free = @free_pages().size
   "The child would be pid {child}. "
     + "It gets a copy of {tables.with_noun("table", "tables")}, but of no page. "
     + "{turned.with_noun("entry turns", "entries turn")} copy-on-write. "
     + "{shared.with_noun("entry stays", "entries stay")} shared for writing. "
+    + (if protected > 0 {
+      "{protected.with_noun("entry is", "entries are")} protected. "
+    } else {
+      ""
+    })
     + "{others.with_noun("other entry doesn't", "other entries don't")} change. "
     + "To write to all its copy-on-write entries, "
-    + "the child would need {needed.with_noun("page", "pages")}. "
+    + "the child would need {needed.with_noun("page", "pages")}"
+    + (if protected > 0 { ", or {lifted} with its protection lifted. " } else { ". " })
     + "{free.with_noun("page is", "pages are")} free."
-    + if needed > free { " Too few pages are free, so some writes would fault." } else { "" }
+    + if lifted > free { " Too few pages are free, so some writes would fault." } else { "" }
 }
 
 fn amount(pages: Int) -> Text { "{pages.with_noun("page", "pages")} ({pages * 16} B)" }

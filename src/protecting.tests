@@ -1,6 +1,7 @@
 // The lesson on protection, by keys.
 import ./app { App }
 import ./invent
+import ./samples { FewPids, Row, build }
 import ./screens { Student, after, after_loading, dialog_text, down, fork_app, list_rows, one_line }
 import ./screens { right, up }
 
@@ -158,4 +159,36 @@ test "a protected shared-write entry needs no page once it's lifted" {
       + "2 entries are protected. 8 other entries don't change. "
       + "To write to all its copy-on-write entries, "
       + "the child would need 4 pages, or 5 with its protection lifted. 17 pages are free."
+}
+
+type FewPageCounts = Int where 4 <= it <= 8
+
+// This asks nothing of the question's numbers, only that its warning comes true.
+test "the question warns exactly if the child can't lift its protection and write everywhere" (
+  rows: [Row; 10],
+  protects: [Bool; 8],
+  parent: FewPids,
+  page_count: FewPageCounts,
+) {
+  set_time_limit(120s)
+  (built, kept) = build(rows, page_count)
+  count = kept.count(row => row.pid == parent)
+  presses = protects[..count].map(is_chosen => if is_chosen { "p{down}" } else { "{down}" })
+
+  var student = Student.new(App.new(built, ""))
+  question = dialog_text(student.press("{down.repeat(parent - 1)}l{presses.join("")}+"))
+  expect student.press("\rl{presses.join("")}").contains("(pid 4)")
+  expect student.app.machine.mappings.all(
+    (place, entry) => place.pid != 4 or not entry.is_protected
+  )
+
+  var has_faulted = false
+  for row in 0..count {
+    screen = student.press(up.repeat(count) + down.repeat(row))
+    if list_rows(screen)[row].contains("copy-on-write") and student.press("w").contains("faulted") {
+      has_faulted = true
+    }
+  }
+
+  expect question.contains("Too few pages are free") == has_faulted
 }

@@ -84,6 +84,7 @@ test "every explanation is whole at 80 by 24, whatever the names and numbers" (
   others: u8,
   name: [(u8, u8); 3],
   label: [(u8, u8); 3],
+  is_protected: Bool,
 ) {
   set_time_limit(120s)
   var text = "levels {shape.levels.map(bits => "{bits}").join(" ")}\n"
@@ -120,12 +121,13 @@ test "every explanation is whole at 80 by 24, whatever the names and numbers" (
   expect shows(own_list, "A write ") and shows(own_list, ". ↑↓ move")
 
   highest = pids.max() else panic("there's a process")
-  question = student.press("+")
+  question = student.press(if is_protected { "p+" } else { "+" })
   if highest == Size.largest() {
     expect question.contains("larger than a snapshot can hold.")
   } else {
     expect question.contains("(pid {pid})?") and question.contains("would be pid {highest + 1}.")
     expect question.contains(" free.") and question.contains("q quit")
+    expect question.contains("1 entry is protected.") == is_protected
     expect student.press("\r").contains("into pid {highest + 1}. u undoes it.")
   }
 }
