@@ -22,6 +22,8 @@ None.
 11. Protecting or lifting takes no page, frees none, and changes no address's translation.
 12. Pasting an address's digits looks up the same address as typing them all would.
 13. Undo brings back the machine exactly as it was, however many steps were made.
+14. If the question about a fork gives no warning, the child can then lift all its protection and
+    write to each of its copy-on-write entries without a fault.
 
 ## Other rules
 - Levels are numbered from 1, at the top table.
@@ -47,6 +49,9 @@ None.
 - `+` asks first. It gives the child's pid, the tables copied (counting the top one), the entries
   that turn copy-on-write, stay shared for writing or are neither, and the pages that the child
   would need for its writes beside those that are free. Too few is a warning, and not a refusal.
+- If the parent has protected entries, the question counts them on a line of their own, and not
+  among the others. It also gives the pages that the child would need with all its protection
+  lifted, and the warning goes by that number. Otherwise it says nothing of protection.
 - A fork is one step to undo. It leads to the overview, with the focus on the processes.
 - `l` lists a process's entries by rising address, and starts on the first. Enter opens the tables
   with the row's whole address typed, and after `w` the row stays selected.
@@ -55,13 +60,12 @@ None.
   any other entry it says that there's no writing to protect, and leaves nothing to undo.
 - Protecting and lifting each say what the entry now is, keep the screen and the selection, and are
   one step to undo.
-- A protected entry keeps its page and label, and is read-only on every screen and in every count.
-  Only the explanation of a write tells it from another read-only entry.
+- A protected entry keeps its page and label, and is read-only on every screen. Only the explanation
+  of a write and the question about a fork tell it from another read-only entry.
 - A child starts with its parent's protection, and each lifts its own.
 - Lifting gives the access that the entry would have if it had never been protected. So a private
   writable entry that's protected during a fork lifts to copy-on-write, in parent and child, which
-  rule 8 needs. The fork's question counts it among the others, since it stays read-only, and counts
-  no page for it.
+  rule 8 needs.
 - At 80 by 24, the whole help and every line of hints fit.
 - At 80 by 24, the lists and the question about a fork cut only names and labels. The list of
   processes takes a little more than half the width if a pid needs it.

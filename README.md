@@ -148,9 +148,8 @@ A protected entry counts as read-only here.
 - The pid that's offered for a child is one more than the highest running. One is always offered if
   a process is selected, unless it would be above 2^56.
 - The question before a fork changes nothing in the machine, and its numbers are right: the tables
-  copied, the entries that turn copy-on-write, stay shared for writing or do neither, the child's
-  copy-on-write entries, and the free pages. It counts a protected entry as read-only, so the child
-  may need more pages than it says once a protection is lifted.
+  copied, the entries that turn copy-on-write, stay shared for writing, are protected or are none of
+  those, the child's copy-on-write entries with and without its protection, and the free pages.
 
 ### Undo
 
@@ -186,6 +185,8 @@ are free.
   screen and every list of mappings have to agree with a plain list.
 - src/protection.tests protects any entries, forks and lifts every protection. That has to give the
   machine that the fork alone would.
+- src/protecting.tests has the child lift all its protection and write to every copy-on-write entry.
+  One of those has to fault exactly if the question warned.
 - src/fork.tests has parent and child write in any order after a fork. Their private writes never
   meet and their shared ones always do, and the child's take as many pages as the question said.
 - src/view.tests checks that long names, labels and numbers push no pid, access, amount or verdict

@@ -1,14 +1,16 @@
 // Forking a process: what that would do, and doing it.
 part of machine
 
-// What a fork would do. Each of the parent's entries is one of `turned`, `shared` and `others`. A
-// protected one is read-only before and after, so it's among the others and needs no page.
+// What a fork would do. Each of the parent's entries is one of `turned`, `shared`, `protected` and
+// `others`.
 pub data ForkPlan {
   tables: Size,  // the tables that are copied, counting the top one
   turned: Size,  // the entries that turn copy-on-write
   shared: Size,  // those that stay shared for writing
+  protected: Size,
   others: Size,
-  pages_needed: Size,  // for the child to write to all of its copy-on-write entries
+  pages_needed: Size,         // for the child to write to all of its copy-on-write entries
+  pages_needed_lifted: Size,  // the same, once it has lifted all its protection
   pages_free: Size,
 }
 
@@ -79,12 +81,18 @@ pub fn Machine.plan_fork(self, parent: Pid) -> ForkPlan {
       and not @turns(place)
   })
 
-  claim result.turned + result.shared + result.others
+  claim result.protected
+    == @mappings.count((place, mapping) => place.pid == parent and mapping.is_protected)
+  claim result.turned + result.shared + result.protected + result.others
     == @mappings.count((place, _) => place.pid == parent)
   claim result.pages_needed == @mappings.count((place, mapping) => {
     place.pid == parent
       and not mapping.is_protected
       and (mapping.access is :copy_on_write or @turns(place))
+  })
+
+  claim result.pages_needed_lifted == @mappings.count((place, mapping) => {
+    place.pid == parent and (mapping.access is :copy_on_write or @turns(place))
   })
 
   claim result.pages_free
@@ -103,6 +111,8 @@ pub fn Machine.plan_fork(self, parent: Pid) -> ForkPlan {
       and inherited(mapping, shared_pages) is :writable | :shared_write
   })
 
+  protected = @mappings.count((place, mapping) => place.pid == parent and mapping.is_protected)
+
   // The parent maps the page too, so each of these takes a copy, even if two have the same page.
   pages_needed = @mappings.count((place, mapping) => {
     place.pid == parent
@@ -110,12 +120,18 @@ pub fn Machine.plan_fork(self, parent: Pid) -> ForkPlan {
       and inherited(mapping, shared_pages) is :copy_on_write
   })
 
+  pages_needed_lifted = @mappings.count((place, mapping) => {
+    place.pid == parent and inherited(mapping, shared_pages) is :copy_on_write
+  })
+
   ForkPlan {
     tables: 1 + @tables.count(place => place.pid == parent),
     turned,
     shared,
-    others: @mappings.count((place, _) => place.pid == parent) - turned - shared,
+    protected,
+    others: @mappings.count((place, _) => place.pid == parent) - turned - shared - protected,
     pages_needed,
+    pages_needed_lifted,
     pages_free: @page_count - @pages_in_use(),
   }
 }

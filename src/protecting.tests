@@ -112,8 +112,11 @@ test "a child starts with its parent's protection, and each lifts its own" {
   var student = Student.new(fork_app())
   expect dialog_text(student.press("l{down}p+"))
     == "The child would be pid 4. It gets a copy of 7 tables, but of no page. "
-      + "1 entry turns copy-on-write. 0 entries stay shared for writing. 3 other entries don't change. "
-      + "To write to all its copy-on-write entries, the child would need 1 page. 1 page is free."
+      + "1 entry turns copy-on-write. 0 entries stay shared for writing. "
+      + "1 entry is protected. 2 other entries don't change. "
+      + "To write to all its copy-on-write entries, "
+      + "the child would need 1 page, or 2 with its protection lifted. 1 page is free. "
+      + "Too few pages are free, so some writes would fault."
 
   protected = "0x0500 globals 0x04 read-only 2 faults"
   expect list_rows(student.press("\r{up.repeat(3)}l"))[1] == protected

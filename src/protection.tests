@@ -31,12 +31,14 @@ test "the fault comes from the entry, and not from the page" {
   expect machine.write(theirs) == verdict and machine.write(mine) == :write_protected
 }
 
-test "a fork's question counts a protected entry as read-only" {
+test "a fork's question counts a protected entry apart, with the page that it needs once lifted" {
+  (access, pages) = each((Access.writable, 1), (:shared_write, 0), (:copy_on_write, 1))
   var protected = three_processes(), read_only = three_processes()
-  protected.map(mine, to(0, each(:writable, :shared_write, :copy_on_write)))
+  protected.map(mine, to(0, access))
   protected.switch_protection(mine)
   read_only.map(mine, to(0, :read_only))
-  expect protected.plan_fork(1) == read_only.plan_fork(1)
+  expect protected.plan_fork(1)
+    == ForkPlan { ..read_only.plan_fork(1), protected: 1, others: 0, pages_needed_lifted: pages }
 }
 
 test "private memory that's protected through a fork is still private once both have lifted" {

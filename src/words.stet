@@ -201,13 +201,17 @@ pub fn would_copy(child: Pid, plan: ForkPlan) -> Text {
 }
 
 pub fn would_mark(plan: ForkPlan) -> Text {
+  protected = "{plan.protected.with_noun("entry is", "entries are")} protected.\n"
   "{plan.turned.with_noun("entry turns", "entries turn")} copy-on-write.\n"
     + "{plan.shared.with_noun("entry stays", "entries stay")} shared for writing.\n"
+    + (if plan.protected > 0 { protected } else { "" })
     + "{plan.others.with_noun("other entry doesn't", "other entries don't")} change."
 }
 
 pub fn would_need(plan: ForkPlan) -> Text {
+  lifted = ", or {plan.pages_needed_lifted.with_commas()} with its protection lifted"
   "To write to all its copy-on-write entries, "
-    + "the child would need {plan.pages_needed.with_noun("page", "pages")}. "
-    + "{plan.pages_free.with_noun("page is", "pages are")} free."
+    + "the child would need {plan.pages_needed.with_noun("page", "pages")}"
+    + (if plan.protected > 0 { lifted } else { "" })
+    + ". {plan.pages_free.with_noun("page is", "pages are")} free."
 }

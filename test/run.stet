@@ -28,7 +28,8 @@ const trip: List<(Text, Text)> = [
   ("+", "would need 65,535 pages. 1 page is free."),
   ("\r", "The tables hold 131,070 mappings"),
   ("lp", "the entry is protected"),
-  ("p", "the entry is now copy-on-write"),
+  ("+", "or 65,535 with its"),
+  ("\x1bp", "the entry is now copy-on-write"),
   ("w", "Copied to page 0xffff"),
   ("uuuu", "worker (pid 2) has 65,535 mappings"),
 ]
