@@ -62,3 +62,22 @@ test "a machine reads back as it was written" (rows: List<Row>) {
 test "no line makes the reader panic" (words: List<Text>) {
   _ = complaint("{header}process 1 a\n{words.join(" ")}")
 }
+
+const with_hashes = """
+  #a machine
+  levels 2 2 # two levels
+  offset 8
+  pages 4
+  process 3 C# compiler #its name ends here
+
+  """
+
+test "a # inside a word is part of it" {
+  machine = parse("{with_hashes}  0x100 1 writable buffer#2 # a comment")
+  expect machine.names[3] == "C# compiler" and machine.mappings[at(3, [0, 1])].label == "buffer#2"
+  expect format(machine).ends_with("process 3 C# compiler\n  0x100 0x01 writable      buffer#2\n")
+  expect parse(format(machine)) == machine
+
+  expect complaint("{with_hashes}  0x100 1 writable#note")
+    == "6: expected read-only, writable, shared-write, copy-on-write or no-access"
+}
