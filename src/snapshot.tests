@@ -81,3 +81,40 @@ test "a # inside a word is part of it" {
   expect complaint("{with_hashes}  0x100 1 writable#note")
     == "6: expected read-only, writable, shared-write, copy-on-write or no-access"
 }
+
+const letters: List<Text> = ["a", "#", "7", "-", "é", "\"", "\\", ";", "/"]
+const spaces: List<Text> = [" ", "\t", "  ", "\x0c"]
+
+// Two words, which may have any character but can't start with a #.
+fn phrase(choices: [[u8; 3]; 2]) -> Text {
+  choices.map(word => "x" + word.map(choice => letters[choice % letters.size]).join("")).join(" ")
+}
+
+test "a name and a label keep every character, up to a # that follows white space" (
+  name: [[u8; 3]; 2],
+  label: [[u8; 3]; 2],
+  comment: [[u8; 3]; 2],
+  space: u8?,
+) {
+  gap = if space is some(choice) { spaces[choice % spaces.size] } else { "" }
+  ending = if gap.is_empty() { "\n" } else { "{gap}#{phrase(comment)}\n" }
+  machine = parse(
+    "{header}process 1 {phrase(name)}{ending}"
+      + "{gap}#{phrase(comment)}\n"
+      + "0 0 writable {phrase(label)}{ending}"
+  )
+
+  expect machine.names[1] == phrase(name) and machine.mappings[at(1, [0, 0])].label == phrase(label)
+  expect parse(format(machine)) == machine
+}
+
+test "no word but a name or a label can have a # in it" {
+  lines = ["levels 2 2", "offset 4", "pages 8", "process 1", "0x10 1 writable"]
+  row = each(0..lines.size)
+  var words = lines[row].words().map(word => "{word}")
+  words[each(0..words.size)].add("#note")
+  var changed = lines.map(line => "{line}")
+  changed[row] = words.join(" ")
+  changed[3].add(" name")
+  expect complaint(changed.join("\n")).starts_with("{row + 1}: ")
+}
