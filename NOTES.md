@@ -77,4 +77,5 @@ None.
   cut at 60.
 - Every invented machine has four levels of 3 bits, and 64 pages of 4 KiB. It has a shared library,
   a shared buffer that's shared-write for its writers, forked children and at least one free page.
+- In a snapshot only ASCII white space parts words, so a `#` after a no-break space is no comment.
 - A snapshot with a mistake is refused whole, with the line's number and exit code 1.

@@ -77,6 +77,10 @@ The first three lines come in that order. An address is the start of a virtual p
 on the way to it are made for you. The access is `read-only`, `writable`, `shared-write`,
 `copy-on-write` or `no-access`. Numbers are decimal, or hex after `0x`.
 
+A `#` starts a comment only at the start of a line or after white space, such as a space or a tab.
+Anywhere else it's part of its word, so a process can be named `C# compiler`, and `writable#note` is
+refused as an unknown access.
+
 `shared-write` is for memory that stays shared through a fork. Like `writable`, it's written in
 place. A physical page can't be either of those in one entry and `copy-on-write` in another, since
 the writes would show in what should be a private copy.

@@ -13,7 +13,8 @@ pub fn parse(text: Str) -> Machine {
   all_lines = text.trim_prefix("\u{feff}").lines()
   var lines = List<Line>()
   for index, line in all_lines {
-    words = line.cut('#').0.words().map(word => "{word}")
+    var words = line.words().map(word => "{word}")
+    if words.find_where(word => word.starts_with("#")) is some(comment) { words.truncate(comment) }
     if not words.is_empty() { lines.push(Line { number: index + 1, words }) }
   }
 
