@@ -224,3 +224,18 @@ fn mouse_report(button: Int, column: Int, row: Int) -> Text {
 test "a click selects a page on the map" {
   expect after("{mouse_report(0, 50, 4)}\r").contains("Physical page 0x02")
 }
+
+test "a click or the wheel that moves the selection clears the message" {
+  (keys, row) = each(("l{down.repeat(3)}p", "│ 0x0500 "), ("05a7\rp", "│ 2 "))
+  var student = Student.new(fork_app())
+  protected = student.press(keys)
+  expect protected.lines().last() == " Protected, and the entry is now read-only. u undoes it."
+
+  line = protected.lines().find_where(line => line.contains(row)) else panic("it isn't listed")
+  wheel = if keys.starts_with("l") { 64 } else { 65 }
+  moved = student.press(mouse_report(each(0, wheel), 10, line))
+  expect not moved.contains("the entry is protected") and moved.trim_end().ends_with("q quit")
+
+  undone = student.press("u")
+  expect undone.lines().last() == " Undone." and student.app.machine == fork_app().machine
+}
