@@ -1,3 +1,4 @@
+import ./app { Screen }
 import ./invent
 import ./screens { Student, after, after_loading, down, fork_app, left, right, screen_of, up }
 import ./snapshot
@@ -238,4 +239,52 @@ test "a click or the wheel that moves the selection clears the message" {
 
   undone = student.press("u")
   expect undone.lines().last() == " Undone." and student.app.machine == fork_app().machine
+}
+
+// Keys that leave a message, on each screen. Some take away the row that was selected, or move the
+// focus, and the message has to outlast that.
+const keys_with_messages: List<Text> = [
+  "u",
+  "\tu",
+  "+\r",
+  "\t{right}\r\rl+\r",
+  "k\r",
+  "{down}{down}k\r",
+  "k\r\tu",
+  "\t{right.repeat(4)}\rw\x1b\tu",
+  "05a7p",
+  "05a7\rp",
+  "05a7\r{down}w",
+  "l{down}p",
+]
+
+fn App.selection(self) -> (Screen, Pane, Size, Page) {
+  (@screen, @pane, @process_row, @page_cursor)
+}
+
+type Button = Int where 0 <= it <= 2
+type TopRow = Int where 2 <= it <= 9
+
+test "on every screen, a message lasts until the mouse moves the selection, and no longer" (
+  actions: [(Button, Extent, TopRow); 3],
+) {
+  set_time_limit(120s)
+  for keys in keys_with_messages {
+    var student = Student.new(fork_app())
+    message = student.press(keys).lines().last() else panic("no lines")
+    expect not message.ends_with("q quit")
+
+    var has_moved = false
+    for (button, column, row) in actions {
+      before = student.app.selection()
+      screen = student.press(mouse_report([0, 64, 65][button], column, row))
+      if student.app.selection() != before { has_moved = true }
+      expect screen.trim_end().ends_with(if has_moved { "q quit" } else { message })
+    }
+  }
+}
+
+test "a click that only moves the focus to the other list clears the message" {
+  expect after("u{mouse_report(0, 43, 4)}") == after("\t")
+  expect after("\tu{mouse_report(0, 10, 5)}") == after("")
 }
