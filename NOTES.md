@@ -71,6 +71,8 @@ None.
   processes takes a little more than half the width if a pid needs it.
 - Undo also returns to the screen where the change was made, with the same things selected there
   and on the screens behind it. It doesn't switch between hex and binary.
+- A message in the last line lasts until the next key or paste, or until a click or the wheel moves
+  the selection, on any screen. That includes a move from one of the overview's lists to the other.
 - Alt with a key counts as Esc and then that key, since a terminal sends the same for both.
 - Tables that don't fit side by side slide left, so that the lowest one reached stays in view.
 - In a sentence, a long name is cut so that it takes 48 columns with its pid, and a long label is

@@ -194,7 +194,8 @@ are free.
 - src/fork.tests has parent and child write in any order after a fork. Their private writes never
   meet and their shared ones always do, and the child's take as many pages as the question said.
 - src/view.tests checks that long names, labels and numbers push no pid, access, amount or verdict
-  out of a sentence at 80 by 24, and that no key, click, paste or resize causes a panic.
+  out of a sentence at 80 by 24, that a message lasts until the mouse moves the selection, and that
+  no key, click, paste or resize causes a panic.
 - test/run.stet plays the largest machine on a real terminal.
 - test/undo.stet repeats each kind of step on a large machine, and expects the memory to stay level.
   It also makes and undoes 1,000 changes of protection and 1,000 forks, in under 200 MB.

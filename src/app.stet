@@ -32,11 +32,11 @@ pub type App {
   pub readonly machine: Frozen<Machine>,
   pub readonly history: Stack<Checkpoint> = Stack(),
   pub source: Text,  // where the machine came from, such as "seed 7"
-  pub screen: Screen = :overview,
-  pub trail: Stack<Screen> = Stack(),  // the screens that led to this one
-  pub pane: Pane = :processes,  // the one that has the focus, or had it when the overview was left
-  pub process_row: Size = 0,
-  pub page_cursor: Page = 0,
+  pub readonly screen: Screen = :overview,
+  trail: Stack<Screen> = Stack(),        // the screens that led to this one
+  pub readonly pane: Pane = :processes,  // the one that has the focus, or last had it
+  pub readonly process_row: Size = 0,
+  pub readonly page_cursor: Page = 0,
   pub radix: Radix = :hex,
   pub to_end: Pid? = none,          // the process that the student is being asked about
   pub to_fork: (Pid, Pid)? = none,  // the same for a fork, with the pid that its child would have
@@ -57,6 +57,23 @@ pub fn App.new(take machine: Machine, source: Str) -> App {
 
 pub fn App.selected_pid(self) -> Pid? {
   if @process_row < @machine.names.size { @machine.names.key_at(@process_row) } else { none }
+}
+
+// A notice is about what was selected, so each `select_` method clears it if the selection moves.
+pub fn App.select_pane(edit self, pane: Pane) {
+  if pane != @pane { @notice.clear() }
+  @pane = pane
+}
+
+// The list also moves off a process that has ended, and then the notice stays to say so.
+pub fn App.select_process(edit self, row: Size) {
+  if row != @process_row and @selected_pid() is not none { @notice.clear() }
+  @process_row = row
+}
+
+pub fn App.select_page(edit self, page: Page) {
+  if page != @page_cursor { @notice.clear() }
+  @page_cursor = page
 }
 
 fn App.open(edit self, take screen: Screen) { @trail.push(replace(edit @screen, screen)) }
@@ -84,14 +101,19 @@ fn App.open_page_from(edit self, place: Place) {
   @open(:page(page, @machine.mappers(page).find(place) else panic("a page lists every mapper")))
 }
 
+// The list also moves off an entry that was copied away, and then the notice stays to say so.
 pub fn App.select_mapper(edit self, row: Size) {
-  if @screen is :page(page, _) { @screen = :page(page, row) }
+  :page(page, selected) = @screen else return
+  if row != selected and selected < @machine.mappers(page).size { @notice.clear() }
+  @screen = :page(page, row)
 }
 
 pub fn App.open_mappings(edit self, pid: Pid) { @open(:mappings(pid, 0)) }
 
 pub fn App.select_mapping(edit self, row: Size) {
-  if @screen is :mappings(pid, _) { @screen = :mappings(pid, row) }
+  :mappings(pid, selected) = @screen else return
+  if row != selected { @notice.clear() }
+  @screen = :mappings(pid, row)
 }
 
 // Opens the tables at this entry, with the first address of its page typed in full.

@@ -26,7 +26,12 @@ table tile_for(users: Users, is_mapped_by_selected: Bool) -> Tile {
 
 fn overview(edit app: App) {
   ui.autofocus(app.pane.name)
-  if Pane.all.first_where(pane => ui.has_focus(pane.name)) is some(focused) { app.pane = focused }
+
+  // After an undo the focus is a pass behind, so the pane only follows it once it has moved.
+  focused = Pane.all.first_where(pane => ui.has_focus(pane.name))
+  if ui.has_changed("focus", focused?.name else "") and focused is some(pane) {
+    app.select_pane(pane)
+  }
 
   ui.column(height: :fixed(2), padding: (1, 0), () => ui.text(words.machine_total(app.machine)))
   (left, right) = panel_widths(app.machine)
@@ -77,7 +82,7 @@ fn ending_dialog(edit app: App, pid: Pid) {
 
 fn process_list(edit app: App) {
   machine = app.machine
-  app.process_row = ui.table_list(
+  selected = ui.table_list(
     "processes",
     process_columns,
     machine.names.size,
@@ -88,6 +93,7 @@ fn process_list(edit app: App) {
     },
   )
 
+  app.select_process(selected)
   if ui.is_pressed(:enter) { app.open_selected_process() }
   if ui.is_pressed(:right) { ui.focus("pages") }
   if ui.is_pressed(:char('l')) and app.selected_pid() is some(pid) { app.open_mappings(pid) }
@@ -116,10 +122,12 @@ fn memory_map(edit app: App) {
 
     // Each tile is followed by a gap, or by the scrollbar.
     exact = ui.Length.fixed(columns * (digits + 2))
-    app.page_cursor = ui.grid("pages", users.size, app.page_cursor, columns, width: exact, page => {
+    cursor = ui.grid("pages", users.size, app.page_cursor, columns, width: exact, page => {
       tile = tile_for(users[page], selected.has(page))
       ui.label("{tile.mark}{page.hex(digits)}", style: tile.style)
     })
+
+    app.select_page(cursor)
   })
 
   if ui.is_pressed(:enter) { app.open_page(app.page_cursor) }

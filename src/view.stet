@@ -24,7 +24,7 @@ table outcome_style(outcome: Outcome) -> Style {
 
 // This runs again after every key, so the state changes only inside a handler.
 pub fn show(edit app: App) {
-  // A notice lasts until the next key, which goes on to its handler.
+  // Any key clears the notice, and then goes on to its handler.
   ui.intercept_keys(_ => {
     app.notice.clear()
     false

@@ -214,6 +214,11 @@ test "no click, paste or resize breaks the screen" (seed: u8, actions: [Action; 
     }
 
     _ = student.press("")
+
+    // The overview's keys and hints go by the pane, so that has to be the list with the focus.
+    if Pane.from_name(student.session.focused_name() else "") is some(focused) {
+      expect student.app.pane == focused
+    }
   }
 }
 
@@ -251,6 +256,7 @@ const keys_with_messages: List<Text> = [
   "k\r",
   "{down}{down}k\r",
   "k\r\tu",
+  "k\r\t\ru",
   "\t{right.repeat(4)}\rw\x1b\tu",
   "05a7p",
   "05a7\rp",
