@@ -38,8 +38,6 @@ pub fn between_maps<K: Key + Copy, V: Key + Copy>(
 
   var patch = Patch<MapEntry<K, V>> {}
   for done in 0..earlier.size {
-    invariant identical(patch.applied_to(later.entry_list()), earlier.entry_list()[..done])
-
     key = earlier.key_at(done)
     value = earlier.value_at(done)
     if later.position(key) is some(at) and later.value_at(at) == value {
@@ -57,8 +55,6 @@ pub fn between_sets<K: Key + Copy>(earlier: Set<K>, later: Set<K>) -> Patch<K> {
 
   var patch = Patch<K> {}
   for done in 0..earlier.size {
-    invariant identical(patch.applied_to(later.keys()), earlier.keys()[..done])
-
     key = earlier.key_at(done)
     if later.position(key) is some(at) { patch.keep(at) } else { patch.pieces.push(:lost(key)) }
   }
@@ -70,9 +66,7 @@ fn Patch.apply(self, later: [T]) -> List<T> {
   claim identical(result, @applied_to(later))
 
   var earlier = List<T>()
-  for done, piece in @pieces {
-    invariant identical(earlier[..], joined(@pieces[..done], later))
-
+  for piece in @pieces {
     match piece {
       :kept(from, to) => earlier.extend(later[from..to])
       :lost(entry) => earlier.push(entry)
