@@ -55,6 +55,7 @@ None.
 - A fork is one step to undo. It leads to the overview, with the focus on the processes.
 - `l` lists a process's entries by rising address, and starts on the first. Enter opens the tables
   with the row's whole address typed, and after `w` the row stays selected.
+- After `w` copies an entry away on a page's screen, another of the page's mappers is selected.
 - `p` works wherever `w` does, on the same entry, and asks nothing. It protects a writable,
   shared-write or copy-on-write entry, and lifts the protection from one that it has protected. On
   any other entry it says that there's no writing to protect, and leaves nothing to undo.
@@ -80,4 +81,5 @@ None.
 - Every invented machine has four levels of 3 bits, and 64 pages of 4 KiB. It has a shared library,
   a shared buffer that's shared-write for its writers, forked children and at least one free page.
 - In a snapshot only ASCII white space parts words, so a `#` after a no-break space is no comment.
+- The screen needs the keyboard on standard input, so a snapshot can't be piped there.
 - A snapshot with a mistake is refused whole, with the line's number and exit code 1.

@@ -171,13 +171,12 @@ Only a bug in the program could fail one of these.
 
 ## What's only tested
 
-Reading and writing snapshots, inventing machines, what each key does, moving among entries, how
-much Backspace erases, which screen undo returns to, the memory that it takes, and everything
-that's drawn. That includes
-which entries are marked as possible, that a protected one is shown as read-only, the reason that's
-given for a read or a write, the counts of shared pages and of processes, the list of pages that
-ending a process keeps, a child's name and its place in the list, and the warning that too few pages
-are free.
+Reading and writing snapshots, inventing machines, what each key, click or paste does, moving among
+entries, how much Backspace erases, which screen undo returns to, the memory that undo takes, and
+everything that's drawn. That includes which entries are marked as possible, that a protected one is
+shown as read-only, the reason that's given for a read or a write, the counts of shared pages and of
+processes, the list of pages that ending a process keeps, a child's name and its place in the list,
+and the warning that too few pages are free.
 
 - src/levels.tests loads snapshots of any shape, types all or part of an address in any process, or
   moves by the arrows and climbs from a page, and reads the screen as a student would. Every drawn

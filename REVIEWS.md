@@ -68,3 +68,7 @@ The six questions above are still open. Each of these may be deliberate too.
 
 Question 2, on undo's memory, applies to small machines as well. In examples/fork.txt, 1,000 forks
 by `+` and Enter took the program to 1.7 GB, with only 4,011 mappings.
+
+## The owner's answers
+All eight questions are settled. Questions 2, 3, 5, 6 and 8 were faults, and are fixed. What 1, 4
+and 7 describe stays as it is. NOTES.md and README.md have the rules.
