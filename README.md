@@ -28,6 +28,8 @@ everyone who shares that page. It's a full-screen terminal program, made for 80 
     tmp/main examples/fork.txt            # loads a snapshot
     tmp/main --seed 7 --print > mine.txt  # writes a snapshot to edit
 
+The screen needs the keyboard on standard input, so a snapshot can't be piped to it there.
+
 `?` lists the keys, and `q` quits. For a first tour, load examples/fork.txt:
 
 1. Type `05a7`. Each digit narrows the shell's tables, until they lead to physical page 0x04.
@@ -59,6 +61,10 @@ Then protect a page from writes, as a debugger or a garbage collector would:
 `p` works wherever `w` does, on a writable, shared-write or copy-on-write entry. A child starts with
 its parent's protection, and each lifts its own. A private page that was protected during a fork
 comes back as copy-on-write, so that it stays private. Snapshots don't hold protection.
+
+A process that maps a page twice is still its only user, so ending it frees the page. But a write to
+either entry, if it's copy-on-write, makes a copy. The last entry to map a copy-on-write page writes
+without a copy, and becomes writable.
 
 Tables take no physical pages here. The totals count only the pages that processes map, and a fork
 works on a full machine. A machine with up to 20,000 mappings stays quick, forks and lists included.
