@@ -1,5 +1,6 @@
 import sim
 import ./screens { Student, after, after_loading, dialog_text, down, fork_app, right, screen_of }
+import ./screens { list_rows, paste }
 import ./snapshot
 
 test "a write to a copy-on-write page moves the writer to a copy" {
@@ -48,6 +49,11 @@ test "undo goes back to the list and the page that were selected" {
 
   opened = "\t{right.repeat(4)}\r"
   expect after("{opened}w\x1b{right}u\x1b") == after("{opened}\x1b")
+}
+
+test "undo doesn't switch between hex and binary" {
+  screen = after("05a7w\tu")
+  expect screen.contains("0x05a7 → physical 0x04a7") and screen.contains("type it in binary")
 }
 
 // Several of these go straight to the page that's copied on write.
@@ -173,4 +179,28 @@ test "every process can be ended, and brought back" {
   expect after("{all_ended}k\r0").contains("In use: 0 pages")
   expect after(all_ended).contains("No process is running")
   expect after("{all_ended}uuu ") == after("{down}{down}")
+}
+
+test "undoing an ending brings the process back in its place, selected and still protected" {
+  var student = Student.new(fork_app())
+  expect student.press("{down}ff00pmk\r").contains("Ended pid 2, and freed 1 page")
+
+  undone = student.press("u")
+  expect list_rows(undone) == ["1 shell 4 3 1", "2 shell child 4 3 1", "3 editor 3 1 2"]
+  expect undone.contains("shell child (pid 2) maps")
+
+  tables = student.press("ff00")
+  expect tables.contains("0xff00 → physical 0x0300")
+  expect tables.contains("A write faults: the entry is protected")
+  expect student.press("p").contains("Lifted the protection, and the entry is now writable.")
+}
+
+test "with no process left, a paste opens nothing, and undo brings back the last to end" {
+  var student = Student.new(fork_app())
+  empty = student.press("k\rk\rk\r ")
+  expect empty.contains("No process is running") and student.press(paste("05a7")) == empty
+  expect student.press(paste("zz")).lines().last() == " That isn't a 16-bit address in hex."
+
+  undone = student.press("u")
+  expect list_rows(undone) == ["3 editor 3 0 3"] and undone.contains("In use: 3 pages")
 }

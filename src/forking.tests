@@ -169,3 +169,39 @@ test "a fork is refused if a snapshot couldn't hold the child's pid" {
   expect after_loading(text, "{keys}+ ") == after_loading(text, keys)
   expect after_loading(text, "{keys}+u").ends_with(" There's nothing to undo.")
 }
+
+// Pid 1 has page 0 in two entries, pages 2 and 5 with another process, and page 1 as shared-write.
+const every_kind_of_sharing = """
+  levels 2 2
+  offset 4
+  pages 8
+  process 1 a
+    0x00 0 writable
+    0x10 0 writable
+    0x20 1 shared-write
+    0x30 2 read-only
+    0x40 3 writable
+    0x50 4 writable
+    0x60 5 copy-on-write
+  process 2 b
+    0x00 2 read-only
+    0x10 5 copy-on-write
+  """
+
+test "an ending goes by other processes, the list by other entries, and a fork by writes in place" {
+  var student = student_with(every_kind_of_sharing)
+  expect list_rows(student.press(""))[0] == "1 a 6 2 4"
+  expect dialog_text(student.press("k"))
+    == "This frees what nobody else maps, 4 pages (64 B): 0x00 0x01 0x03 0x04 "
+      + "It keeps what another process maps too, 2 pages (32 B): 0x02 0x05"
+
+  other_entries = list_rows(student.press("\x1bl")).map(row => "{row.words().list()[3]}")
+  expect other_entries.join(" ") == "1 1 0 1 0 0 1"
+  expect dialog_text(student.press("{down.repeat(5)}p{down}p+"))
+    == "The child would be pid 3. It gets a copy of 3 tables, but of no page. "
+      + "1 entry turns copy-on-write. 3 entries stay shared for writing. "
+      + "2 entries are protected. 1 other entry doesn't change. "
+      + "To write to all its copy-on-write entries, "
+      + "the child would need 1 page, or 3 with its protection lifted. 2 pages are free. "
+      + warning
+}

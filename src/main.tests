@@ -115,6 +115,14 @@ test "a page can be both shared-write and writable, and each word is printed bac
   expect main() == 0 and Stdout.out.utf8_lossy() == written_both_ways
 }
 
+test "a # after a no-break space starts no comment" {
+  run_as_written()
+  header = "levels 2 2\noffset 4\npages 1\n\n"
+  Env.arguments = ["m.txt", "--print"]
+  Fs.files["m.txt"] = concat([header, "process 1 a\u{a0}#b #c"])
+  expect main() == 0 and Stdout.out.utf8_lossy() == "{header}process 1 a\u{a0}#b\n"
+}
+
 test "a snapshot that's wrong or missing is reported" {
   run_as_written()
   Env.arguments = ["m.txt"]

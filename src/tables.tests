@@ -52,6 +52,17 @@ test "a key that's refused says why, until the next one" {
   expect after("\r\x1b[200~10000\x1b[201~").contains("That isn't a 16-bit address in hex.")
 }
 
+test "a first digit that's too large is refused, and a paste clears the message" {
+  text = "levels 2 2\noffset 2\npages 2\nprocess 1 a\n0x3c 1 writable"
+  var student = Student.new(App.new(snapshot.parse(text), ""))
+  refused = student.press("4")
+  expect refused.contains("Address 0x__ in")
+  expect refused.lines().last() == " That digit is too large: an address here has 6 bits."
+
+  pasted = one_line(student.press(paste("3d")))
+  expect pasted.contains("0x3d → physical 0x05") and pasted.ends_with("? help q quit")
+}
+
 test "the tables mark what's chosen, possible, ruled out and empty" {
   screen = after("f")
   expect screen.contains("▶ 111 table") and screen.contains("│ 100 table")

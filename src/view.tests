@@ -1,6 +1,7 @@
 import ./app { Screen }
 import ./invent
 import ./screens { Student, after, after_loading, down, fork_app, left, right, screen_of, up }
+import ./screens { paste }
 import ./snapshot
 
 test "every screen's keys fit, down to the last" {
@@ -37,6 +38,19 @@ test "the hints offer p wherever they offer w" {
 }
 
 test "m returns to the machine from anywhere" { expect after("8000\r{down}\r\rm") == after("") }
+
+test "while a dialog is open, other keys and pastes leave the screen as it is" {
+  (opens, closes) = each(("k", "\x1b"), ("+", "\x1b"), ("?", "?"))
+  var student = Student.new(fork_app())
+  overview = student.press("")
+  dialog = student.press(opens)
+  expect dialog != overview
+  for keys in ["k", "+", "l", "u", "m", "0", paste("05a7"), "?"] {
+    if keys != closes { expect student.press(keys) == dialog }
+  }
+
+  expect student.press(closes) == overview
+}
 
 test "q quits while it asks about ending a process" {
   var student = Student.new(fork_app())
