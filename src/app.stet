@@ -1,42 +1,23 @@
 // What the student is looking at, and what they can do. This module knows nothing about drawing.
 import ./descent { Descent }
 import ./machine { Access, Change, Entry, Machine, Page, Pid, Place }
+import ./position { Pane, Position }
 import ./prefix { Radix }
 import ./stack { Stack }
 import ./words
-
-pub type Screen =
-  | overview
-  | tables(Descent)
-  | page(page: Page, row: Size)
-  | mappings(pid: Pid, row: Size)
-
-// The overview's two lists. Each one's control on the screen has its name.
-pub type Pane = processes | pages
 
 // The ways to move through the tables without typing.
 pub type Move = down_a_level | up_a_level | previous_entry | next_entry | next_used_entry
 
 // A change to the machine, and where the student stood when they made it.
-pub data Checkpoint {
-  change: Change,
-  screen: Screen,
-  trail: Stack<Screen>,
-  pane: Pane,
-  process_row: Size,
-  page_cursor: Page,
-}
+pub data Checkpoint { change: Change, position: Position }
 
 // The state is copied for every key, so the copies share the machine and all that grows.
 pub type App {
   pub readonly machine: Frozen<Machine>,
   pub readonly history: Stack<Checkpoint> = Stack(),
   pub source: Text,  // where the machine came from, such as "seed 7"
-  pub readonly screen: Screen = :overview,
-  trail: Stack<Screen> = Stack(),        // the screens that led to this one
-  pub readonly pane: Pane = :processes,  // the one that has the focus, or last had it
-  pub readonly process_row: Size = 0,
-  pub readonly page_cursor: Page = 0,
+  pub readonly position: Position = Position {},
   pub radix: Radix = :hex,
   pub to_end: Pid? = none,          // the process that the student is being asked about
   pub to_fork: (Pid, Pid)? = none,  // the same for a fork, with the pid that its child would have
@@ -56,70 +37,67 @@ pub fn App.new(take machine: Machine, source: Str) -> App {
 }
 
 pub fn App.selected_pid(self) -> Pid? {
-  if @process_row < @machine.names.size { @machine.names.key_at(@process_row) } else { none }
+  row = @position.process_row
+  if row < @machine.names.size { @machine.names.key_at(row) } else { none }
 }
 
 // A notice is about what was selected, so each `select_` method clears it if the selection moves.
 pub fn App.select_pane(edit self, pane: Pane) {
-  if pane != @pane { @notice.clear() }
-  @pane = pane
+  if pane != @position.pane { @notice.clear() }
+  @position.pane = pane
 }
 
 // The list also moves off a process that has ended, and then the notice stays to say so.
 pub fn App.select_process(edit self, row: Size) {
-  if row != @process_row and @selected_pid() is not none { @notice.clear() }
-  @process_row = row
+  if row != @position.process_row and @selected_pid() is not none { @notice.clear() }
+  @position.process_row = row
 }
 
 pub fn App.select_page(edit self, page: Page) {
-  if page != @page_cursor { @notice.clear() }
-  @page_cursor = page
+  if page != @position.page_cursor { @notice.clear() }
+  @position.page_cursor = page
 }
 
-fn App.open(edit self, take screen: Screen) { @trail.push(replace(edit @screen, screen)) }
+pub fn App.go_back(edit self) { @position.go_back() }
 
-pub fn App.go_back(edit self) {
-  if @trail.pop() is some(earlier) { @screen = earlier }
+pub fn App.go_to_overview(edit self) { @position.go_to_overview() }
+
+pub fn App.open_tables(edit self, place: Place) {
+  @position.open(:tables(Descent.new(@machine, place)))
 }
-
-pub fn App.go_to_overview(edit self) {
-  @trail = Stack()
-  @screen = :overview
-}
-
-pub fn App.open_tables(edit self, place: Place) { @open(:tables(Descent.new(@machine, place))) }
 
 pub fn App.open_selected_process(edit self) {
   if @selected_pid() is some(pid) { @open_tables(Place { pid, route: [] }) }
 }
 
-pub fn App.open_page(edit self, page: Page) { @open(:page(page, 0)) }
+pub fn App.open_page(edit self, page: Page) { @position.open(:page(page, 0)) }
 
 // Opens the page that this entry maps, with the entry selected among the page's mappers.
 fn App.open_page_from(edit self, place: Place) {
   page = @machine.mappings[place].page
-  @open(:page(page, @machine.mappers(page).find(place) else panic("a page lists every mapper")))
+  row = @machine.mappers(page).find(place) else panic("a page lists every mapper")
+  @position.open(:page(page, row))
 }
 
 // The list also moves off an entry that was copied away, and then the notice stays to say so.
 pub fn App.select_mapper(edit self, row: Size) {
-  :page(page, selected) = @screen else return
+  :page(page, selected) = @position.screen else return
   if row != selected and selected < @machine.mappers(page).size { @notice.clear() }
-  @screen = :page(page, row)
+  @position.screen = :page(page, row)
 }
 
-pub fn App.open_mappings(edit self, pid: Pid) { @open(:mappings(pid, 0)) }
+pub fn App.open_mappings(edit self, pid: Pid) { @position.open(:mappings(pid, 0)) }
 
 pub fn App.select_mapping(edit self, row: Size) {
-  :mappings(pid, selected) = @screen else return
+  :mappings(pid, selected) = @position.screen else return
   if row != selected { @notice.clear() }
-  @screen = :mappings(pid, row)
+  @position.screen = :mappings(pid, row)
 }
 
 // Opens the tables at this entry, with the first address of its page typed in full.
 pub fn App.open_address(edit self, place: Place) {
   address = @machine.shape.address(place.route)
-  @open(:tables(Descent.of_address(@machine, place.pid, :hex, address)))
+  @position.open(:tables(Descent.of_address(@machine, place.pid, :hex, address)))
 }
 
 pub fn App.switch_radix(edit self) {
@@ -128,8 +106,8 @@ pub fn App.switch_radix(edit self) {
 
 // On the overview, this starts an address in the selected process.
 pub fn App.type_digit(edit self, digit: Size) {
-  if @screen is :overview { @open_selected_process() }
-  :tables(descent) = edit @screen else return
+  if @position.screen is :overview { @open_selected_process() }
+  :tables(descent) = edit @position.screen else return
   if descent.type_digit(@machine, @radix, digit) { return }
 
   @notice = if descent.prefix.is_complete() {
@@ -142,11 +120,11 @@ pub fn App.type_digit(edit self, digit: Size) {
 }
 
 pub fn App.erase_digit(edit self) {
-  if edit @screen is :tables(descent) { descent.erase_digit(@machine, @radix) }
+  if edit @position.screen is :tables(descent) { descent.erase_digit(@machine, @radix) }
 }
 
 pub fn App.clear_address(edit self) {
-  if edit @screen is :tables(descent) {
+  if edit @position.screen is :tables(descent) {
     descent = Descent.new(@machine, Place { pid: descent.pid, route: [] })
   }
 }
@@ -159,8 +137,8 @@ pub fn App.paste_address(edit self, text: Str) {
   radix: Radix = if pasted.starts_with("0x") { :hex } else { @radix }
   number = pasted.trim_prefix("0x").parse_digits(1 << radix.digit_bits)
   if number is some(address) and address < 1 << bits {
-    if @screen is :overview { @open_selected_process() }
-    :tables(descent) = edit @screen else return
+    if @position.screen is :overview { @open_selected_process() }
+    :tables(descent) = edit @position.screen else return
     descent = Descent.of_address(@machine, descent.pid, radix, address)
   } else {
     @notice = "That isn't a {bits}-bit address in {radix.name}."
@@ -168,7 +146,7 @@ pub fn App.paste_address(edit self, text: Str) {
 }
 
 pub fn App.move(edit self, move: Move) {
-  :tables(descent) = edit @screen else return
+  :tables(descent) = edit @position.screen else return
   match move {
     :down_a_level if descent.lookup(@machine) is :page(_) => @open_page_from(descent.place())
     :down_a_level => descent.go_down(@machine)
@@ -183,15 +161,7 @@ pub fn App.move(edit self, move: Move) {
 fn App.step_to(edit self, take changed: Machine) {
   proved require changed.shape == @machine.shape and changed.page_count == @machine.page_count
 
-  @history.push(Checkpoint {
-    change: changed.change_since(@machine),
-    screen: @screen,
-    trail: @trail,
-    pane: @pane,
-    process_row: @process_row,
-    page_cursor: @page_cursor,
-  })
-
+  @history.push(Checkpoint { change: changed.change_since(@machine), position: @position })
   @machine = Frozen.of(changed)
 }
 
@@ -212,11 +182,7 @@ pub fn App.undo(edit self) {
 
   earlier = @history.pop() else return @notice.add("There's nothing to undo.")
   @machine = Frozen.of(@machine.reverted(earlier.change))
-  @screen = earlier.screen
-  @trail = earlier.trail
-  @pane = earlier.pane
-  @process_row = earlier.process_row
-  @page_cursor = earlier.page_cursor
+  @position = earlier.position
   @notice = "Undone."
 }
 
@@ -340,7 +306,7 @@ pub fn App.fork(edit self, parent: Pid, child: Pid) {
   changed.fork(parent, child)
   @step_to(changed)
   @go_to_overview()
-  @pane = :processes
-  @process_row = @machine.names.position(child) else panic("the child is running")
+  @position.pane = :processes
+  @position.process_row = @machine.names.position(child) else panic("the child is running")
   @notice = "Forked pid {parent} into pid {child}. u undoes it."
 }

@@ -130,7 +130,7 @@ test "a copy of the state costs no more after a long session" (choices: [u8; 4])
 
   var kept = fork_app()
   expect sim.bytes_allocated(() => { kept = copy student.app }) < 500
-  expect kept.screen == student.app.screen
+  expect kept.position.screen == student.app.position.screen
 }
 
 test "with nothing to undo, the focus stays where it is" {

@@ -23,8 +23,12 @@ const key_guide: List<(Text, Text)> = [
 
 // The keys that are most useful now. They have to fit in 80 columns, beside help and quit.
 fn key_hints(app: App) -> List<(Text, Text)> {
-  match app.screen {
-    :overview if app.pane is :pages => [("arrows", "move"), ("enter", "open"), ("tab", "processes")]
+  match app.position.screen {
+    :overview if app.position.pane is :pages => [
+      ("arrows", "move"),
+      ("enter", "open"),
+      ("tab", "processes"),
+    ]
     :overview => [
       ("↑↓", "move"),
       ("enter", "tables"),

@@ -25,7 +25,7 @@ table tile_for(users: Users, is_mapped_by_selected: Bool) -> Tile {
 }
 
 fn overview(edit app: App) {
-  ui.autofocus(app.pane.name)
+  ui.autofocus(app.position.pane.name)
 
   // After an undo the focus is a pass behind, so the pane only follows it once it has moved.
   focused = Pane.all.first_where(pane => ui.has_focus(pane.name))
@@ -41,8 +41,8 @@ fn overview(edit app: App) {
   })
 
   ui.column(height: :fixed(3), padding: (1, 0), () => {
-    if app.pane is :pages {
-      ui.text(words.page_summary(app.machine, app.page_cursor))
+    if app.position.pane is :pages {
+      ui.text(words.page_summary(app.machine, app.position.page_cursor))
     } else if app.selected_pid() is some(pid) {
       ui.text(words.process_summary(app.machine, pid))
     } else {
@@ -86,7 +86,7 @@ fn process_list(edit app: App) {
     "processes",
     process_columns,
     machine.names.size,
-    app.process_row,
+    app.position.process_row,
     (row, column) => {
       cell = process_cell(machine, machine.names.key_at(row), column)
       ui.label(cell, align: process_columns[column].align)
@@ -122,7 +122,7 @@ fn memory_map(edit app: App) {
 
     // Each tile is followed by a gap, or by the scrollbar.
     exact = ui.Length.fixed(columns * (digits + 2))
-    cursor = ui.grid("pages", users.size, app.page_cursor, columns, width: exact, page => {
+    cursor = ui.grid("pages", users.size, app.position.page_cursor, columns, width: exact, page => {
       tile = tile_for(users[page], selected.has(page))
       ui.label("{tile.mark}{page.hex(digits)}", style: tile.style)
     })
@@ -130,7 +130,7 @@ fn memory_map(edit app: App) {
     app.select_page(cursor)
   })
 
-  if ui.is_pressed(:enter) { app.open_page(app.page_cursor) }
+  if ui.is_pressed(:enter) { app.open_page(app.position.page_cursor) }
 
   legend = Tile.all.map(tile => Run { text: "{tile.mark} {tile.name}  ", style: tile.style })
   ui.styled_text(legend, wraps: false)

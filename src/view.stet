@@ -3,9 +3,10 @@ part forking, help, levels, mappings, overview, page, ruler, tables
 
 import extra/term_ui as ui
 import extra/tui { Color, Frame, Run, Style }
-import ./app { App, Pane }
+import ./app { App }
 import ./descent { Descent }
 import ./machine { Access, Entry, Machine, Operation, Outcome, Page, Pid, Place, Users, page_text }
+import ./position { Pane }
 import ./prefix { Prefix }
 import ./shape { Shape }
 import ./words
@@ -31,7 +32,7 @@ pub fn show(edit app: App) {
   })
 
   title_bar(app)
-  match copy app.screen {
+  match copy app.position.screen {
     :overview => overview(edit app)
     :tables(descent) => tables_screen(edit app, descent)
     :page(page, row) => page_screen(edit app, page, row)
@@ -43,7 +44,7 @@ pub fn show(edit app: App) {
   if ui.is_pressed(:char('?')) { app.shows_help = true }
   if ui.is_pressed(:char('u')) {
     app.undo()
-    ui.focus(app.pane.name)
+    ui.focus(app.position.pane.name)
   }
 
   if ui.is_pressed(:char('q')) { ui.quit() }

@@ -1,4 +1,3 @@
-import ./app { Screen }
 import ./invent
 import ./screens { Student, after, after_loading, down, fork_app, left, right, screen_of, up }
 import ./screens { paste }
@@ -231,7 +230,7 @@ test "no click, paste or resize breaks the screen" (seed: u8, actions: [Action; 
 
     // The overview's keys and hints go by the pane, so that has to be the list with the focus.
     if Pane.from_name(student.session.focused_name() else "") is some(focused) {
-      expect student.app.pane == focused
+      expect student.app.position.pane == focused
     }
   }
 }
@@ -278,10 +277,6 @@ const keys_with_messages: List<Text> = [
   "l{down}p",
 ]
 
-fn App.selection(self) -> (Screen, Pane, Size, Page) {
-  (@screen, @pane, @process_row, @page_cursor)
-}
-
 type Button = Int where 0 <= it <= 2
 type TopRow = Int where 2 <= it <= 9
 
@@ -296,9 +291,9 @@ test "on every screen, a message lasts until the mouse moves the selection, and 
 
     var has_moved = false
     for (button, column, row) in actions {
-      before = student.app.selection()
+      before = student.app.position
       screen = student.press(mouse_report([0, 64, 65][button], column, row))
-      if student.app.selection() != before { has_moved = true }
+      if student.app.position != before { has_moved = true }
       expect screen.trim_end().ends_with(if has_moved { "q quit" } else { message })
     }
   }
