@@ -6,6 +6,9 @@ import ./prefix { Radix }
 import ./stack { Stack }
 import ./words
 
+// What can be open over a screen. A question holds the pids that it's about.
+pub type Dialog = ending(Pid) | fork(parent: Pid, child: Pid) | help
+
 // The ways to move through the tables without typing.
 pub type Move = down_a_level | up_a_level | previous_entry | next_entry | next_used_entry
 
@@ -19,9 +22,7 @@ pub type App {
   pub source: Text,  // where the machine came from, such as "seed 7"
   pub readonly position: Position = Position {},
   pub radix: Radix = :hex,
-  pub to_end: Pid? = none,          // the process that the student is being asked about
-  pub to_fork: (Pid, Pid)? = none,  // the same for a fork, with the pid that its child would have
-  pub shows_help: Bool = false,
+  pub readonly dialog: Dialog? = none,
   pub notice: Text = "",  // what the last key did, or why it did nothing
 }
   claim leads_to(@history.items(), @machine)
@@ -99,6 +100,10 @@ pub fn App.open_address(edit self, place: Place) {
   address = @machine.shape.address(place.route)
   @position.open(:tables(Descent.of_address(@machine, place.pid, :hex, address)))
 }
+
+pub fn App.open_help(edit self) { @dialog = :help }
+
+pub fn App.close_dialog(edit self) { @dialog = none }
 
 pub fn App.switch_radix(edit self) {
   @radix = if @radix is :hex { :binary } else { :hex }
@@ -262,6 +267,10 @@ pub fn App.switch_protection(edit self, place: Place) {
   @notice = words.protection_switched(@machine.mappings[place])
 }
 
+pub fn App.ask_to_end(edit self) {
+  if @selected_pid() is some(pid) { @dialog = :ending(pid) }
+}
+
 pub fn App.end_process(edit self, pid: Pid) {
   claim not @machine.names.has(pid) and @can_undo_to(old self)
   claim every place: Place {
@@ -273,7 +282,7 @@ pub fn App.end_process(edit self, pid: Pid) {
     other == pid or @machine.names.get(other) == (old @machine).names.get(other)
   }
 
-  @to_end = none
+  @close_dialog()
   var changed = copy @machine.value
   freed = changed.end_process(pid)
   @step_to(changed)
@@ -282,17 +291,17 @@ pub fn App.end_process(edit self, pid: Pid) {
 
 pub fn App.ask_to_fork(edit self, selected: Pid?) {
   // Asking changes nothing, and offers the next pid if there is one.
-  claim identical(self, App { ..old self, to_fork: @to_fork, notice: @notice })
+  claim identical(self, App { ..old self, dialog: @dialog, notice: @notice })
   claim if selected is some(pid) and @machine.next_pid() is some(next) {
-    @to_fork == (pid, next)
+    @dialog == Dialog.fork(pid, next)
   } else {
-    @to_fork == old @to_fork
+    @dialog == old @dialog
   }
 
   parent = selected else return @notice.add("There's no process to fork.")
   child = @machine.next_pid()
     else return @notice.add("No fork: the child's pid would be larger than a snapshot can hold.")
-  @to_fork = (parent, child)
+  @dialog = :fork(parent, child)
 }
 
 pub fn App.fork(edit self, parent: Pid, child: Pid) {
@@ -301,7 +310,7 @@ pub fn App.fork(edit self, parent: Pid, child: Pid) {
   claim @machine.is_fork_of(old @machine, parent, child) and @can_undo_to(old self)
   claim @selected_pid() == child
 
-  @to_fork = none
+  @close_dialog()
   var changed = copy @machine.value
   changed.fork(parent, child)
   @step_to(changed)

@@ -3,6 +3,7 @@ import ./invent
 import ./screens { Student, after, after_loading, dialog_text, down, fork_app, list_rows, one_line }
 import ./screens { right, screen_of, up }
 import ./snapshot
+import ./app { App }
 
 const warning = "Too few pages are free, so some writes would fault."
 

@@ -95,8 +95,7 @@ fn help_dialog(edit app: App) {
       "In a table, - is an empty entry. A page is r- (read-only), rw (writable), "
         + "rws (shared-write), cow (copy-on-write) or -- (no access)."
     )
-    if ui.is_pressed(:escape, help: "close") or ui.is_pressed(:char('?')) { app.shows_help = false }
-    if ui.is_pressed(:char('q'), help: "quit") { ui.quit() }
-    ui.key_help()
+    if ui.is_pressed(:char('?')) { app.close_dialog() }
+    dialog_keys(edit app, "close")
   })
 }

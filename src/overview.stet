@@ -49,8 +49,6 @@ fn overview(edit app: App) {
       ui.text("No process is running, so every page is free.")
     }
   })
-
-  if app.to_end is some(pid) { ending_dialog(edit app, pid) }
 }
 
 // Half of 80 columns has room for this many digits of a pid, beside the counts and a scrollbar.
@@ -61,23 +59,6 @@ fn panel_widths(machine: Machine) -> (ui.Length, ui.Length) {
   digits = "{machine.names.keys().max() else 0}".size
   extra = max(digits - pid_digits_in_half, 0)
   (:weighted(u16(40 + extra)), :weighted(u16(40 - extra)))
-}
-
-fn ending_dialog(edit app: App, pid: Pid) {
-  ui.dialog(
-    "end",
-    "End {words.process_title(app.machine, pid)}?",
-    width: :fixed(60),
-    gap: 1,
-    () => {
-      ui.text(words.would_free(app.machine, pid), style: Tile.own.style)
-      ui.text(words.would_keep(app.machine, pid), style: Tile.shared.style)
-      if ui.is_pressed(:enter, help: "end it") { app.end_process(pid) }
-      if ui.is_pressed(:escape, help: "leave it running") { app.to_end = none }
-      if ui.is_pressed(:char('q'), help: "quit") { ui.quit() }
-      ui.key_help()
-    },
-  )
 }
 
 fn process_list(edit app: App) {
@@ -98,7 +79,7 @@ fn process_list(edit app: App) {
   if ui.is_pressed(:right) { ui.focus("pages") }
   if ui.is_pressed(:char('l')) and app.selected_pid() is some(pid) { app.open_mappings(pid) }
   if ui.is_pressed(:char('+')) { app.ask_to_fork(app.selected_pid()) }
-  if ui.is_pressed(:char('k')) { app.to_end = app.selected_pid() }
+  if ui.is_pressed(:char('k')) { app.ask_to_end() }
   address_keys(edit app)
 }
 

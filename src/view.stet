@@ -1,9 +1,9 @@
 // What every screen has in common. Each screen, with its keys, is a part of this module.
-part forking, help, levels, mappings, overview, page, ruler, tables
+part dialogs, help, levels, mappings, overview, page, ruler, tables
 
 import extra/term_ui as ui
 import extra/tui { Color, Frame, Run, Style }
-import ./app { App }
+import ./app { App, Dialog }
 import ./descent { Descent }
 import ./machine { Access, Entry, Machine, Operation, Outcome, Page, Pid, Place, Users, page_text }
 import ./position { Pane }
@@ -41,7 +41,7 @@ pub fn show(edit app: App) {
 
   if ui.is_pressed(:escape) { app.go_back() }
   if ui.is_pressed(:char('m')) { app.go_to_overview() }
-  if ui.is_pressed(:char('?')) { app.shows_help = true }
+  if ui.is_pressed(:char('?')) { app.open_help() }
   if ui.is_pressed(:char('u')) {
     app.undo()
     ui.focus(app.position.pane.name)
@@ -49,8 +49,7 @@ pub fn show(edit app: App) {
 
   if ui.is_pressed(:char('q')) { ui.quit() }
   if app.notice.is_empty() { key_line(app) } else { ui.label(" {app.notice}", style: caution) }
-  if app.to_fork is some((parent, child)) { fork_dialog(edit app, parent, child) }
-  if app.shows_help { help_dialog(edit app) }
+  if app.dialog is some(dialog) { show_dialog(edit app, dialog) }
 }
 
 fn title_bar(app: App) {
