@@ -1,7 +1,7 @@
 // What the student is looking at, and what they can do. This module knows nothing about drawing.
 import ./descent { Descent }
 import ./machine { Access, Change, Entry, Machine, Page, Pid, Place }
-import ./position { Pane, Position }
+import ./position { Position, Selection }
 import ./prefix { Radix }
 import ./stack { Stack }
 import ./words
@@ -23,7 +23,7 @@ pub type App {
   pub readonly position: Position = Position {},
   pub radix: Radix = :hex,
   pub readonly dialog: Dialog? = none,
-  pub notice: Text = "",  // what the last key did, or why it did nothing
+  pub readonly notice: Text = "",  // what the last key did, or why it did nothing
 }
   claim leads_to(@history.items(), @machine)
 
@@ -42,21 +42,13 @@ pub fn App.selected_pid(self) -> Pid? {
   if row < @machine.names.size { @machine.names.key_at(row) } else { none }
 }
 
-// A notice is about what was selected, so each `select_` method clears it if the selection moves.
-pub fn App.select_pane(edit self, pane: Pane) {
-  if pane != @position.pane { @notice.clear() }
-  @position.pane = pane
-}
+// A notice lasts until the next key or paste, or until the student moves the selection that it's
+// about. Only these two methods clear it. So a step that takes away the selected row selects
+// another itself, or the list would do so through `select`, and the step's notice would be lost.
+pub fn App.begin_key_or_paste(edit self) { @notice.clear() }
 
-// The list also moves off a process that has ended, and then the notice stays to say so.
-pub fn App.select_process(edit self, row: Size) {
-  if row != @position.process_row and @selected_pid() is not none { @notice.clear() }
-  @position.process_row = row
-}
-
-pub fn App.select_page(edit self, page: Page) {
-  if page != @position.page_cursor { @notice.clear() }
-  @position.page_cursor = page
+pub fn App.select(edit self, selection: Selection) {
+  if @position.select(selection) { @notice.clear() }
 }
 
 pub fn App.go_back(edit self) { @position.go_back() }
@@ -80,20 +72,7 @@ fn App.open_page_from(edit self, place: Place) {
   @position.open(:page(page, row))
 }
 
-// The list also moves off an entry that was copied away, and then the notice stays to say so.
-pub fn App.select_mapper(edit self, row: Size) {
-  :page(page, selected) = @position.screen else return
-  if row != selected and selected < @machine.mappers(page).size { @notice.clear() }
-  @position.screen = :page(page, row)
-}
-
 pub fn App.open_mappings(edit self, pid: Pid) { @position.open(:mappings(pid, 0)) }
-
-pub fn App.select_mapping(edit self, row: Size) {
-  :mappings(pid, selected) = @position.screen else return
-  if row != selected { @notice.clear() }
-  @position.screen = :mappings(pid, row)
-}
 
 // Opens the tables at this entry, with the first address of its page typed in full.
 pub fn App.open_address(edit self, place: Place) {
@@ -234,9 +213,15 @@ pub fn App.write(edit self, place: Place) {
   // Only a copy-on-write entry is changed by a write, so nothing else leaves a step to undo.
   verdict = @machine.verdict(place, :write)
   if verdict is :must_copy | :last_mapper {
+    others = @machine.other_mappers(place)
     var changed = copy @machine.value
     _ = changed.write(place)
     @step_to(changed)
+
+    // After a copy only the others are listed on the page's screen, so one of those is selected.
+    if verdict is :must_copy and edit @position.screen is :page(_, row) {
+      row = min(row, others - 1)
+    }
   }
 
   @notice = words.written(verdict, @machine.mappings[place].page)
@@ -286,6 +271,7 @@ pub fn App.end_process(edit self, pid: Pid) {
   var changed = copy @machine.value
   freed = changed.end_process(pid)
   @step_to(changed)
+  @position.process_row = min(@position.process_row, max(@machine.names.size - 1, 0))
   @notice = "Ended pid {pid}, and freed {words.page_amount(@machine, freed.size)}. u undoes it."
 }
 

@@ -22,7 +22,7 @@ fn mappings_screen(edit app: App, pid: Pid, row: Size) {
       mapping_cell(machine, places[at], column)
     })
 
-    app.select_mapping(selected)
+    app.select(:row(selected))
   })
 
   ui.column(height: :fixed(2), padding: (1, 0), () => {

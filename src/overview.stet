@@ -30,7 +30,7 @@ fn overview(edit app: App) {
   // After an undo the focus is a pass behind, so the pane only follows it once it has moved.
   focused = Pane.all.first_where(pane => ui.has_focus(pane.name))
   if ui.has_changed("focus", focused?.name else "") and focused is some(pane) {
-    app.select_pane(pane)
+    app.select(:pane(pane))
   }
 
   ui.column(height: :fixed(2), padding: (1, 0), () => ui.text(words.machine_total(app.machine)))
@@ -74,7 +74,7 @@ fn process_list(edit app: App) {
     },
   )
 
-  app.select_process(selected)
+  app.select(:process(selected))
   if ui.is_pressed(:enter) { app.open_selected_process() }
   if ui.is_pressed(:right) { ui.focus("pages") }
   if ui.is_pressed(:char('l')) and app.selected_pid() is some(pid) { app.open_mappings(pid) }
@@ -108,7 +108,7 @@ fn memory_map(edit app: App) {
       ui.label("{tile.mark}{page.hex(digits)}", style: tile.style)
     })
 
-    app.select_page(cursor)
+    app.select(:page(cursor))
   })
 
   if ui.is_pressed(:enter) { app.open_page(app.position.page_cursor) }

@@ -24,7 +24,7 @@ fn page_screen(edit app: App, page: Page, row: Size) {
       mapper_cell(machine, mappers[at], column)
     })
 
-    app.select_mapper(selected)
+    app.select(:row(selected))
   })
 
   ui.column(height: :fixed(5), padding: (1, 0), () => {

@@ -25,9 +25,9 @@ table outcome_style(outcome: Outcome) -> Style {
 
 // This runs again after every key, so the state changes only inside a handler.
 pub fn show(edit app: App) {
-  // Any key clears the notice, and then goes on to its handler.
+  // This sees every key and paste, and then lets it go on to its handler.
   ui.intercept_keys(_ => {
-    app.notice.clear()
+    app.begin_key_or_paste()
     false
   })
 
