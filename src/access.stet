@@ -15,7 +15,12 @@ pub table Verdict | outcome: Outcome {
   all_forbidden   | :faults
 }
 
-table judge(operation: Operation, access: Access, is_shared: Bool, has_free_page: Bool) -> Verdict {
+table judge(
+  operation: Operation,
+  access: Access,
+  has_other_entries: Bool,
+  has_free_page: Bool,
+) -> Verdict {
   _      | :no_access     | _     | _     => :all_forbidden
   :read  | _              | _     | _     => :allowed
   :write | :writable      | _     | _     => :allowed
@@ -24,14 +29,6 @@ table judge(operation: Operation, access: Access, is_shared: Bool, has_free_page
   :write | :copy_on_write | false | _     => :last_mapper
   :write | :copy_on_write | true  | true  => :must_copy
   :write | :copy_on_write | true  | false => :out_of_memory
-}
-
-// Whether another entry maps the same page. It may be in the same process's tables.
-pub fn Machine.is_shared(self, place: Place) -> Bool {
-  require @mappings.has(place)
-
-  page = @mappings[place].page
-  @mappings.any((other, mapping) => mapping.page == page and other != place)
 }
 
 // The lowest physical page that nobody maps.
@@ -70,7 +67,7 @@ pub fn Machine.verdict(self, place: Place, operation: Operation) -> Verdict {
   }
 
   if operation is :write and @mappings[place].is_protected { return :write_protected }
-  judge(operation, @mappings[place].access, @is_shared(place), @free_page() is not none)
+  judge(operation, @mappings[place].access, @has_other_entries(place), @free_page() is not none)
 }
 
 // Writes to the page at this place, as far as the tables can show it.

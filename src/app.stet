@@ -213,7 +213,7 @@ pub fn App.write(edit self, place: Place) {
   // Only a copy-on-write entry is changed by a write, so nothing else leaves a step to undo.
   verdict = @machine.verdict(place, :write)
   if verdict is :must_copy | :last_mapper {
-    others = @machine.other_mappers(place)
+    others = @machine.other_entries(place)
     var changed = copy @machine.value
     _ = changed.write(place)
     @step_to(changed)

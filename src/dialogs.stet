@@ -22,7 +22,7 @@ fn ending_dialog(edit app: App, pid: Pid) {
   title = "End {words.process_title(app.machine, pid)}?"
   ui.dialog("end", title, width: question_width, gap: 1, () => {
     ui.text(words.would_free(app.machine, pid), style: Tile.own.style)
-    ui.text(words.would_keep(app.machine, pid), style: Tile.shared.style)
+    ui.text(words.would_keep(app.machine, pid), style: Tile.with_other_process.style)
     if ui.is_pressed(:enter, help: "end it") { app.end_process(pid) }
     dialog_keys(edit app, "leave it running")
   })

@@ -1,12 +1,12 @@
 // Forking a process: what that would do, and doing it.
 part of machine
 
-// What a fork would do. Each of the parent's entries is one of `turned`, `shared`, `protected` and
-// `others`.
+// What a fork would do. Each of the parent's entries is one of `turned`, `in_place`, `protected`
+// and `others`.
 pub data ForkPlan {
-  tables: Size,  // the tables that are copied, counting the top one
-  turned: Size,  // the entries that turn copy-on-write
-  shared: Size,  // those that stay shared for writing
+  tables: Size,    // the tables that are copied, counting the top one
+  turned: Size,    // the entries that turn copy-on-write
+  in_place: Size,  // those through which parent and child both go on writing in place
   protected: Size,
   others: Size,
   pages_needed: Size,         // for the child to write to all of its copy-on-write entries
@@ -14,11 +14,11 @@ pub data ForkPlan {
   pages_free: Size,
 }
 
-// The access that parent and child both have after a fork. `shared_pages` is from before it.
-// A protected entry turns like any other, or parent and child would share its page once they had
-// both lifted the protection.
-fn inherited(mapping: Mapping, shared_pages: Set<Page>) -> Access {
-  is_private = mapping.access is :writable and not shared_pages.has(mapping.page)
+// The access that parent and child both have after a fork. `with_several_entries` is the pages that
+// had more than one before it. A protected entry turns like any other, or parent and child would
+// share its page once they had both lifted the protection.
+fn inherited(mapping: Mapping, with_several_entries: Set<Page>) -> Access {
+  is_private = mapping.access is :writable and not with_several_entries.has(mapping.page)
   if is_private { :copy_on_write } else { mapping.access }
 }
 
@@ -35,38 +35,9 @@ pub fn Machine.next_pid(self) -> Pid? {
   Pid.of((@names.keys().max() else return none) + 1)
 }
 
-// Whether no other entry maps this entry's page.
-pub spec fn Machine.is_alone(self, place: Place) -> Bool {
-  every other, theirs in @mappings { other == place or theirs.page != @mappings.get(place)?.page }
-}
-
 // Whether a fork of its process turns this entry copy-on-write.
 pub spec fn Machine.turns(self, place: Place) -> Bool {
   @mappings.get(place)?.access == Access.writable and @is_alone(place)
-}
-
-// The pages that more than one entry maps. `is_shared` would search the mappings for each entry.
-fn Machine.shared_pages(self) -> Set<Page> {
-  claim every place, mapping in @mappings { result.has(mapping.page) == not @is_alone(place) }
-
-  var seen = Set<Page>(), shared = Set<Page>()
-  for _, mapping in @mappings {
-    invariant every page: Page {
-      seen.has(page) == any at, visited in @mappings { not _rest.has(at) and visited.page == page }
-    }
-
-    invariant every page in shared { seen.has(page) }
-    invariant every at, visited in @mappings {
-      _rest.has(at)
-        or shared.has(visited.page) == any other, theirs in @mappings {
-          not _rest.has(other) and other != at and theirs.page == visited.page
-        }
-    }
-
-    if not seen.add(mapping.page) { shared.add(mapping.page) }
-  }
-
-  shared
 }
 
 pub fn Machine.plan_fork(self, parent: Pid) -> ForkPlan {
@@ -75,7 +46,7 @@ pub fn Machine.plan_fork(self, parent: Pid) -> ForkPlan {
     place.pid == parent and not mapping.is_protected and @turns(place)
   })
 
-  claim result.shared == @mappings.count((place, mapping) => {
+  claim result.in_place == @mappings.count((place, mapping) => {
     place.pid == parent
       and mapping.current_access() is :writable | :shared_write
       and not @turns(place)
@@ -83,7 +54,7 @@ pub fn Machine.plan_fork(self, parent: Pid) -> ForkPlan {
 
   claim result.protected
     == @mappings.count((place, mapping) => place.pid == parent and mapping.is_protected)
-  claim result.turned + result.shared + result.protected + result.others
+  claim result.turned + result.in_place + result.protected + result.others
     == @mappings.count((place, _) => place.pid == parent)
   claim result.pages_needed == @mappings.count((place, mapping) => {
     place.pid == parent
@@ -98,17 +69,17 @@ pub fn Machine.plan_fork(self, parent: Pid) -> ForkPlan {
   claim result.pages_free
     == @page_count - range_list(0, @page_count).count(page => @is_mapped(page))
 
-  shared_pages = @shared_pages()
+  with_several_entries = @pages_with_several_entries()
   turned = @mappings.count((place, mapping) => {
     place.pid == parent
       and not mapping.is_protected
-      and inherited(mapping, shared_pages) != mapping.access
+      and inherited(mapping, with_several_entries) != mapping.access
   })
 
-  shared = @mappings.count((place, mapping) => {
+  in_place = @mappings.count((place, mapping) => {
     place.pid == parent
       and not mapping.is_protected
-      and inherited(mapping, shared_pages) is :writable | :shared_write
+      and inherited(mapping, with_several_entries) is :writable | :shared_write
   })
 
   protected = @mappings.count((place, mapping) => place.pid == parent and mapping.is_protected)
@@ -117,19 +88,19 @@ pub fn Machine.plan_fork(self, parent: Pid) -> ForkPlan {
   pages_needed = @mappings.count((place, mapping) => {
     place.pid == parent
       and not mapping.is_protected
-      and inherited(mapping, shared_pages) is :copy_on_write
+      and inherited(mapping, with_several_entries) is :copy_on_write
   })
 
   pages_needed_lifted = @mappings.count((place, mapping) => {
-    place.pid == parent and inherited(mapping, shared_pages) is :copy_on_write
+    place.pid == parent and inherited(mapping, with_several_entries) is :copy_on_write
   })
 
   ForkPlan {
     tables: 1 + @tables.count(place => place.pid == parent),
     turned,
-    shared,
+    in_place,
     protected,
-    others: @mappings.count((place, _) => place.pid == parent) - turned - shared - protected,
+    others: @mappings.count((place, _) => place.pid == parent) - turned - in_place - protected,
     pages_needed,
     pages_needed_lifted,
     pages_free: @page_count - @pages_in_use(),
@@ -190,7 +161,7 @@ pub fn Machine.fork(edit self, parent: Pid, child: Pid) {
     }
   }
 
-  shared_pages = @shared_pages()
+  with_several_entries = @pages_with_several_entries()
   own_mappings = @mappings.filter((place, _) => place.pid == parent)
   for place, mapping in own_mappings {
     invariant every at: Place {
@@ -200,14 +171,14 @@ pub fn Machine.fork(edit self, parent: Pid, child: Pid) {
           and not _rest.has(source) {
         @mappings.get(at) == Mapping {
           ..own_mappings[source],
-          access: inherited(own_mappings[source], shared_pages),
+          access: inherited(own_mappings[source], with_several_entries),
         }
       } else {
         @mappings.get(at) == (old @mappings).get(at)
       }
     }
 
-    forked = Mapping { ..mapping, access: inherited(mapping, shared_pages) }
+    forked = Mapping { ..mapping, access: inherited(mapping, with_several_entries) }
     @mappings[place] = forked
     @mappings[place.in_process(child)] = forked
   }

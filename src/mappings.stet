@@ -43,7 +43,7 @@ fn mapping_cell(machine: Machine, place: Place, column: Size) {
     1 => ui.label(mapping.label)
     2 => ui.label(page_text(mapping.page))
     3 => ui.label(mapping.current_access().word)
-    4 => ui.label("{machine.other_mappers(place)}", align: :right)
+    4 => ui.label("{machine.other_entries(place)}", align: :right)
     else => outcome_label(machine, place, :write)
   }
 }

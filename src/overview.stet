@@ -10,18 +10,18 @@ const process_columns = [
 ]
 
 // What a physical page is to the selected process. Each has a mark, so that color isn't needed.
-table Tile | mark: Str | style: Style {
-  own      | "■"       | Style { color: :green, bold: true }
-  shared   | "◆"       | Style { color: :yellow, bold: true }
-  others   | "□"       | Style {}
-  free     | "·"       | Style { dim: true }
+table Tile           | mark: Str | word: Str | style: Style {
+  own                | "■"       | "own"     | Style { color: :green, bold: true }
+  with_other_process | "◆"       | "shared"  | Style { color: :yellow, bold: true }
+  others             | "□"       | "others"  | Style {}
+  free               | "·"       | "free"    | Style { dim: true }
 }
 
 table tile_for(users: Users, is_mapped_by_selected: Bool) -> Tile {
   :nobody  | _     => :free
   _        | false => :others
   :only(_) | true  => :own
-  :several | true  => :shared
+  :several | true  => :with_other_process
 }
 
 fn overview(edit app: App) {
@@ -88,7 +88,7 @@ fn process_cell(machine: Machine, pid: Pid, column: Size) -> Text {
     0 => "{pid}"
     1 => machine.names[pid]
     2 => "{machine.pages_of(pid).size}"
-    3 => "{machine.pages_of(pid).size - machine.freed_by(pid).size}"
+    3 => "{machine.pages_with_other_processes(pid).size}"
     else => "{machine.freed_by(pid).size}"
   }
 }
@@ -113,7 +113,7 @@ fn memory_map(edit app: App) {
 
   if ui.is_pressed(:enter) { app.open_page(app.position.page_cursor) }
 
-  legend = Tile.all.map(tile => Run { text: "{tile.mark} {tile.name}  ", style: tile.style })
+  legend = Tile.all.map(tile => Run { text: "{tile.mark} {tile.word}  ", style: tile.style })
   ui.styled_text(legend, wraps: false)
 }
 

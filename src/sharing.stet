@@ -1,20 +1,16 @@
 // The way back up: who maps each physical page, and what that means for the machine's memory.
+//
+// A student sees "shared" in three senses, and the names keep them apart:
+// - Other *entries* map the page, perhaps in the same process. Writes and forks go by this.
+// - Other *processes* map the page. The overview and the end of a process go by this.
+// - Parent and child both write to the page *in place*. That's in fork.stet.
 part of machine
-
-// Which processes map a physical page. One that maps it at two addresses is still its only user.
-pub type Users = nobody | only(Pid) | several
 
 pub spec fn Machine.is_mapped(self, page: Int) -> Bool {
   any _, mapping in @mappings { mapping.page == page }
 }
 
-pub spec fn Machine.is_mapped_by(self, page: Int, pid: Pid) -> Bool {
-  any place, mapping in @mappings { mapping.page == page and place.pid == pid }
-}
-
-pub spec fn Machine.is_mapped_by_another(self, page: Int, pid: Pid) -> Bool {
-  any place, mapping in @mappings { mapping.page == page and place.pid != pid }
-}
+// ## The entries that map a page
 
 // Every entry that maps this page, by pid and then by address.
 pub fn Machine.mappers(self, page: Page) -> List<Place> {
@@ -26,8 +22,8 @@ pub fn Machine.mappers(self, page: Page) -> List<Place> {
   places.sorted_by(place => (place.pid, place.route[..]))
 }
 
-// How many other entries map the page that this one does. They may be in the same process's tables.
-pub fn Machine.other_mappers(self, place: Place) -> Size {
+// How many other entries map the page that this one does.
+pub fn Machine.other_entries(self, place: Place) -> Size {
   require @mappings.has(place)
 
   claim result == @mappers(@mappings[place].page).size - 1
@@ -36,13 +32,65 @@ pub fn Machine.other_mappers(self, place: Place) -> Size {
   @mappings.count((_, mapping) => mapping.page == page) - 1
 }
 
+// Whether no other entry maps this entry's page.
+pub spec fn Machine.is_alone(self, place: Place) -> Bool {
+  every other, theirs in @mappings { other == place or theirs.page != @mappings.get(place)?.page }
+}
+
+// Whether another entry maps the same page.
+pub fn Machine.has_other_entries(self, place: Place) -> Bool {
+  require @mappings.has(place)
+
+  page = @mappings[place].page
+  @mappings.any((other, mapping) => mapping.page == page and other != place)
+}
+
+// The pages that more than one entry maps. It's one pass, where asking `has_other_entries` of each
+// entry would be a pass apiece.
+fn Machine.pages_with_several_entries(self) -> Set<Page> {
+  claim every place, mapping in @mappings { result.has(mapping.page) == not @is_alone(place) }
+
+  var seen = Set<Page>(), repeated = Set<Page>()
+  for _, mapping in @mappings {
+    invariant every page: Page {
+      seen.has(page) == any at, visited in @mappings { not _rest.has(at) and visited.page == page }
+    }
+
+    invariant every page in repeated { seen.has(page) }
+    invariant every at, visited in @mappings {
+      _rest.has(at)
+        or repeated.has(visited.page) == any other, theirs in @mappings {
+          not _rest.has(other) and other != at and theirs.page == visited.page
+        }
+    }
+
+    if not seen.add(mapping.page) { repeated.add(mapping.page) }
+  }
+
+  repeated
+}
+
+// ## The processes that map a page
+
+// Which processes map a physical page. One that maps it at two addresses is still its only user.
+pub type Users = nobody | only(Pid) | several
+
+pub spec fn Machine.is_mapped_by(self, page: Int, pid: Pid) -> Bool {
+  any place, mapping in @mappings { mapping.page == page and place.pid == pid }
+}
+
+pub spec fn Machine.is_mapped_by_other_process(self, page: Int, pid: Pid) -> Bool {
+  any place, mapping in @mappings { mapping.page == page and place.pid != pid }
+}
+
 // The users of each physical page, by its number.
 pub fn Machine.users(self) -> List<Users> {
   claim result.size == @page_count
   claim every page, users in result { (users is :nobody) == not @is_mapped(page) }
   claim every page, users in result {
     every pid: Pid {
-      (users == :only(pid)) == (@is_mapped_by(page, pid) and not @is_mapped_by_another(page, pid))
+      (users == :only(pid))
+        == (@is_mapped_by(page, pid) and not @is_mapped_by_other_process(page, pid))
     }
   }
 
@@ -54,7 +102,7 @@ pub fn Machine.users(self) -> List<Users> {
         :nobody => every at, seen in @mappings { _rest.has(at) or seen.page != page }
         :only(pid) => @is_mapped_by(page, pid)
           and every at, seen in @mappings { _rest.has(at) or seen.page != page or at.pid == pid }
-        :several => every pid: Pid { @is_mapped_by_another(page, pid) }
+        :several => every pid: Pid { @is_mapped_by_other_process(page, pid) }
       }
     }
 
@@ -78,7 +126,7 @@ pub fn Machine.pages_in_use(self) -> Size {
 // The pages that ending this process would free, in order.
 pub fn Machine.freed_by(self, pid: Pid) -> List<Page> {
   claim every page: Page {
-    result.has(page) == (@is_mapped_by(page, pid) and not @is_mapped_by_another(page, pid))
+    result.has(page) == (@is_mapped_by(page, pid) and not @is_mapped_by_other_process(page, pid))
   }
 
   // None is listed twice, so the list's size is the amount that's freed.
@@ -99,6 +147,21 @@ pub fn Machine.pages_of(self, pid: Pid) -> Set<Page> {
   var pages = Set<Page>()
   for place, mapping in @mappings {
     if place.pid == pid { pages.add(mapping.page) }
+  }
+
+  pages
+}
+
+// Those of its pages that another process maps too, and that ending it would therefore keep.
+pub fn Machine.pages_with_other_processes(self, pid: Pid) -> Set<Page> {
+  claim every page: Page {
+    result.has(page) == (@is_mapped_by(page, pid) and @is_mapped_by_other_process(page, pid))
+  }
+
+  users = @users()
+  var pages = Set<Page>()
+  for place, mapping in @mappings {
+    if place.pid == pid and users[mapping.page] is :several { pages.add(mapping.page) }
   }
 
   pages

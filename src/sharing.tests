@@ -34,6 +34,8 @@ test "sharing agrees with a plain list as processes end" (rows: List<Row>, ended
       mappers = in_order.filter(row => row.page == page)
       expect machine.mappers(page) == mappers.map(row => place_of(row.pid, row.number))
       expect machine.pages_of(pid).has(page) == mappers.any(row => row.pid == pid)
+      expect machine.pages_with_other_processes(pid).has(page)
+        == (mappers.any(row => row.pid == pid) and mappers.any(row => row.pid != pid))
       if mappers.is_empty() { continue }
       in_use += 1
       if mappers.all(row => row.pid == pid) { expected.push(page) }

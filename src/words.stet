@@ -190,8 +190,7 @@ pub fn would_free(machine: Machine, pid: Pid) -> Text {
 }
 
 pub fn would_keep(machine: Machine, pid: Pid) -> Text {
-  users = machine.users()
-  kept = machine.pages_of(pid).keys().filter(page => users[page] is :several)
+  kept = machine.pages_with_other_processes(pid).keys()
   "It keeps what another process maps too,\n{page_list(machine, kept.sorted())}"
 }
 
@@ -203,7 +202,7 @@ pub fn would_copy(child: Pid, plan: ForkPlan) -> Text {
 pub fn would_mark(plan: ForkPlan) -> Text {
   protected = "{plan.protected.with_noun("entry is", "entries are")} protected.\n"
   "{plan.turned.with_noun("entry turns", "entries turn")} copy-on-write.\n"
-    + "{plan.shared.with_noun("entry stays", "entries stay")} shared for writing.\n"
+    + "{plan.in_place.with_noun("entry stays", "entries stay")} shared for writing.\n"
     + (if plan.protected > 0 { protected } else { "" })
     + "{plan.others.with_noun("other entry doesn't", "other entries don't")} change."
 }
