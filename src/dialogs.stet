@@ -35,7 +35,7 @@ fn fork_dialog(edit app: App, parent: Pid, child: Pid) {
     ui.text(words.would_copy(child, plan))
     ui.text(words.would_mark(plan))
     ui.text(words.would_need(plan))
-    if plan.pages_needed_lifted > plan.pages_free {
+    if plan.has_too_few_pages() {
       ui.text("Too few pages are free, so some writes would fault.", style: alarm)
     }
 

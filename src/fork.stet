@@ -1,17 +1,36 @@
 // Forking a process: what that would do, and doing it.
 part of machine
 
-// What a fork would do. Each of the parent's entries is one of `turned`, `in_place`, `protected`
-// and `others`.
+// What a fork would do.
 pub data ForkPlan {
-  tables: Size,    // the tables that are copied, counting the top one
-  turned: Size,    // the entries that turn copy-on-write
-  in_place: Size,  // those through which parent and child both go on writing in place
-  protected: Size,
-  others: Size,
-  pages_needed: Size,         // for the child to write to all of its copy-on-write entries
-  pages_needed_lifted: Size,  // the same, once it has lifted all its protection
+  tables: Size,  // the tables that are copied, counting the top one
   pages_free: Size,
+
+  // How many of the parent's entries are in each `ForkGroup`.
+  turned: Size = 0,
+  in_place: Size = 0,
+  protected: Size = 0,
+  others: Size = 0,
+
+  pages_needed: Size = 0,         // for the child to write to all of its copy-on-write entries
+  pages_needed_lifted: Size = 0,  // the same, once it has lifted all its protection
+}
+
+// Whether the question warns. The child may lift its protection, so this goes by the larger need.
+pub fn ForkPlan.has_too_few_pages(self) -> Bool { @pages_needed_lifted > @pages_free }
+
+type ForkGroup =
+  | turned    // it turns copy-on-write
+  | in_place  // parent and child both go on writing to its page in place
+  | protected
+  | other
+
+// The one group that an entry is counted in, by its access before and after the fork.
+table fork_group(is_protected: Bool, before: Access, after: Access) -> ForkGroup {
+  true  | _         | _                          => :protected
+  false | :writable | :copy_on_write             => :turned
+  false | _         | :writable or :shared_write => :in_place
+  false | _         | _                          => :other
 }
 
 // The access that parent and child both have after a fork. `with_several_entries` is the pages that
@@ -70,41 +89,32 @@ pub fn Machine.plan_fork(self, parent: Pid) -> ForkPlan {
     == @page_count - range_list(0, @page_count).count(page => @is_mapped(page))
 
   with_several_entries = @pages_with_several_entries()
-  turned = @mappings.count((place, mapping) => {
-    place.pid == parent
-      and not mapping.is_protected
-      and inherited(mapping, with_several_entries) != mapping.access
-  })
-
-  in_place = @mappings.count((place, mapping) => {
-    place.pid == parent
-      and not mapping.is_protected
-      and inherited(mapping, with_several_entries) is :writable | :shared_write
-  })
-
-  protected = @mappings.count((place, mapping) => place.pid == parent and mapping.is_protected)
-
-  // The parent maps the page too, so each of these takes a copy, even if two have the same page.
-  pages_needed = @mappings.count((place, mapping) => {
-    place.pid == parent
-      and not mapping.is_protected
-      and inherited(mapping, with_several_entries) is :copy_on_write
-  })
-
-  pages_needed_lifted = @mappings.count((place, mapping) => {
-    place.pid == parent and inherited(mapping, with_several_entries) is :copy_on_write
-  })
-
-  ForkPlan {
+  var plan = ForkPlan {
     tables: 1 + @tables.count(place => place.pid == parent),
-    turned,
-    in_place,
-    protected,
-    others: @mappings.count((place, _) => place.pid == parent) - turned - in_place - protected,
-    pages_needed,
-    pages_needed_lifted,
     pages_free: @page_count - @pages_in_use(),
   }
+
+  for done in 0..@mappings.size {
+    invariant plan.has_counted(self, parent, @mappings.entry_list()[..done])
+
+    mapping = @mappings.value_at(done)
+    if @mappings.key_at(done).pid != parent { continue }
+    access = inherited(mapping, with_several_entries)
+    match fork_group(mapping.is_protected, mapping.access, access) {
+      :turned => plan.turned += 1
+      :in_place => plan.in_place += 1
+      :protected => plan.protected += 1
+      :other => plan.others += 1
+    }
+
+    // The parent maps the page too, so each of these takes a copy, even if two have the same page.
+    if access is :copy_on_write {
+      plan.pages_needed_lifted += 1
+      if not mapping.is_protected { plan.pages_needed += 1 }
+    }
+  }
+
+  plan
 }
 
 // What the parent's tables, and so the child's, hold at this place of the parent's after a fork.

@@ -102,4 +102,5 @@ test "the child's writes take the pages that the plan said, and fault only if to
   expect verdicts.count(verdict => verdict is :out_of_memory)
     == max(plan.pages_needed - plan.pages_free, 0)
   expect verdicts.count(verdict => verdict is :allowed) == plan.in_place
+  expect verdicts.has(:out_of_memory) == plan.has_too_few_pages()
 }

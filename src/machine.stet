@@ -1,5 +1,5 @@
 // A snapshot of a machine: its processes, their tables, and the physical pages that those lead to.
-part access, change, fork, protection, sharing
+part access, change, fork, fork_proofs, protection, sharing
 
 import ./patch { Patch }
 import ./shape { Route, Shape }

@@ -161,6 +161,11 @@ pub fn Machine.pages_with_other_processes(self, pid: Pid) -> Set<Page> {
   users = @users()
   var pages = Set<Page>()
   for place, mapping in @mappings {
+    invariant every page in pages { @is_mapped_by(page, pid) and users[page] is :several }
+    invariant every at, seen in @mappings {
+      _rest.has(at) or at.pid != pid or users[seen.page] is not :several or pages.has(seen.page)
+    }
+
     if place.pid == pid and users[mapping.page] is :several { pages.add(mapping.page) }
   }
 
