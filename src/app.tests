@@ -1,7 +1,5 @@
 import sim
-import ./screens { Student, after, after_loading, dialog_text, down, fork_app, right, screen_of }
-import ./screens { list_rows, paste }
-import ./snapshot
+import ./screens { Student, after, dialog_text, down, list_rows, paste, right }
 
 test "a write to a copy-on-write page moves the writer to a copy" {
   expect after("05a7w").contains("0x05a7 → physical 0x07a7 It's in page 0x07 (globals, writable).")
@@ -25,10 +23,10 @@ test "a write that changes nothing leaves nothing to undo" {
 test "a write that needs a copy faults if no page is free" {
   full = "levels 2 2\noffset 4\npages 1\nprocess 1 a\n0x00 0 copy-on-write\n0x10 0 copy-on-write"
   keys = each("00", "00\r")
-  expect after_loading(full, keys).contains("A write faults: the shared page has to be copied")
-  expect after_loading(full, "{keys}w").ends_with(" The write faulted, and changed nothing.")
-  expect after_loading(full, "{keys}wu").ends_with(" There's nothing to undo.")
-  expect after_loading(full, "{keys}w ") == after_loading(full, keys)
+  expect after(keys, loading: full).contains("A write faults: the shared page has to be copied")
+  expect after("{keys}w", loading: full).ends_with(" The write faulted, and changed nothing.")
+  expect after("{keys}wu", loading: full).ends_with(" There's nothing to undo.")
+  expect after("{keys}w ", loading: full) == after(keys, loading: full)
 }
 
 test "the last mapper's write is a step of its own to undo" {
@@ -83,7 +81,7 @@ fn App.steps_to_undo(self) -> Size {
 
 test "after undo, keys do what they would have done before the change" (choices: [u8; 12]) {
   set_time_limit(120s)
-  var student = Student.new(fork_app()), pressed = ""
+  var student = Student.load(), pressed = ""
   var before_changes = List<Text>()
   for choice in choices {
     keys = steps[choice % steps.size]
@@ -93,7 +91,7 @@ test "after undo, keys do what they would have done before the change" (choices:
   }
 
   for _, earlier in reverse before_changes {
-    var unchanged = Student.new(fork_app())
+    var unchanged = Student.load()
     _ = unchanged.press(earlier)
     _ = student.press("u")
 
@@ -105,7 +103,7 @@ test "after undo, keys do what they would have done before the change" (choices:
 
 test "undo brings back each earlier machine, however many steps were made" (choices: [u8; 40]) {
   set_time_limit(120s)
-  var student = Student.new(fork_app())
+  var student = Student.load()
   var machines: List<Frozen<Machine>> = [student.app.machine]
   for choice in choices {
     _ = student.press(steps[choice % steps.size])
@@ -125,10 +123,10 @@ test "undo brings back each earlier machine, however many steps were made" (choi
 test "a copy of the state costs no more after a long session" (choices: [u8; 4]) {
   set_time_limit(120s)
   keys = choices.map(choice => steps[choice % steps.size]).join("")
-  var student = Student.new(fork_app())
+  var student = Student.load()
   _ = student.press(keys.repeat(20))
 
-  var kept = fork_app()
+  var kept = Student.load().app
   expect sim.bytes_allocated(() => { kept = copy student.app }) < 500
   expect kept.position.screen == student.app.position.screen
 }
@@ -145,11 +143,6 @@ test "before a process ends, it says what's freed and what's kept" {
   expect after("k\x1b") == after("") and after("k05uk") == after("k")
 }
 
-// What the student is told before the first process ends.
-fn ending_dialog(snapshot_text: Str) -> Text {
-  dialog_text(screen_of(App.new(snapshot.parse(snapshot_text), ""), "k"))
-}
-
 test "a long list of pages names the first 12, and counts the rest" {
   (count, rest) = each((12, ""), (13, " and 1 more"), (40, " and 28 more"))
   var own = "levels 3 3\noffset 1\npages 64\nprocess 1 a\n", sharer = "process 2 b\n"
@@ -160,10 +153,10 @@ test "a long list of pages names the first 12, and counts the rest" {
 
   listed = "{count} pages ({count * 2} B): "
     + "0x00 0x01 0x02 0x03 0x04 0x05 0x06 0x07 0x08 0x09 0x0a 0x0b{rest}"
-  expect ending_dialog(own)
+  expect dialog_text(Student.load(own).press("k"))
     == "This frees what nobody else maps, {listed} "
       + "It keeps what another process maps too, 0 pages (0 B)"
-  expect ending_dialog(own + sharer)
+  expect dialog_text(Student.load(own + sharer).press("k"))
     == "This frees what nobody else maps, 0 pages (0 B) "
       + "It keeps what another process maps too, {listed}"
 }
@@ -182,7 +175,7 @@ test "every process can be ended, and brought back" {
 }
 
 test "undoing an ending brings the process back in its place, selected and still protected" {
-  var student = Student.new(fork_app())
+  var student = Student.load()
   expect student.press("{down}ff00pmk\r").contains("Ended pid 2, and freed 1 page")
 
   undone = student.press("u")
@@ -196,7 +189,7 @@ test "undoing an ending brings the process back in its place, selected and still
 }
 
 test "with no process left, a paste opens nothing, and undo brings back the last to end" {
-  var student = Student.new(fork_app())
+  var student = Student.load()
   empty = student.press("k\rk\rk\r ")
   expect empty.contains("No process is running") and student.press(paste("05a7")) == empty
   expect student.press(paste("zz")).lines().last() == " That isn't a 16-bit address in hex."

@@ -1,17 +1,11 @@
 // The whole lesson, by keys: fork, write, end.
-import ./invent
-import ./screens { Student, after, after_loading, dialog_text, down, fork_app, list_rows, one_line }
-import ./screens { right, screen_of, up }
-import ./snapshot
-import ./app { App }
+import ./screens { Student, after, dialog_text, down, list_rows, one_line, right, up }
 
 const warning = "Too few pages are free, so some writes would fault."
 
-fn student_with(text: Str) -> Student { Student.new(App.new(snapshot.parse(text), "")) }
-
 test "+ asks first, on the list of processes or of mappings" {
   keys = each("", "l", "05a7l{down}")
-  screen = screen_of(fork_app(), "{keys}+")
+  screen = Student.load().press("{keys}+")
   expect screen.contains("Fork shell (pid 1)?")
   expect dialog_text(screen)
     == "The child would be pid 4. It gets a copy of 7 tables, but of no page. "
@@ -25,7 +19,7 @@ test "+ asks first, on the list of processes or of mappings" {
 }
 
 test "q quits while it asks about a fork" {
-  var student = Student.new(fork_app())
+  var student = Student.load()
   expect student.press(each("+", "l+")).contains("q quit")
   _ = student.press("q")
   expect student.session.has_quit()
@@ -39,7 +33,7 @@ test "+ does nothing on the other screens" {
 test "a fork shows the overview, with the child last and selected" {
   // The last of these comes from the map of pages, which then has the focus.
   keys = each("", "l", "\t{right}\r\rl")
-  screen = screen_of(fork_app(), "{keys}+\r")
+  screen = Student.load().press("{keys}+\r")
   expect list_rows(screen)
     == ["1 shell 4 4 0", "2 shell child 4 3 1", "3 editor 3 1 2", "4 shell child 4 4 0"]
   expect screen.contains("In use: 7 pages") and screen.contains("The tables hold 15 mappings")
@@ -55,7 +49,7 @@ test "the list's + forks the process that's listed, and not the one that's selec
 }
 
 test "parent and child come apart, and two undos bring them back" {
-  var student = Student.new(fork_app())
+  var student = Student.load()
   expect list_rows(student.press("+\rl")) == [
     "0x0400 shell code 0x01 read-only 2 faults",
     "0x0500 globals 0x04 copy-on-write 2 copies",
@@ -77,7 +71,7 @@ test "parent and child come apart, and two undos bring them back" {
 }
 
 test "ending the child frees nothing, and leaves the parent's stack copy-on-write" {
-  var student = Student.new(fork_app())
+  var student = Student.load()
   expect student.press("+\rk\r").contains("Ended pid 4, and freed 0 pages")
   expect list_rows(student.press("{up}{up}l"))[3] == "0xff00 stack 0x06 copy-on-write 0 succeeds"
   expect list_rows(student.press("{down.repeat(3)}w"))[3] == "0xff00 stack 0x06 writable 0 succeeds"
@@ -85,7 +79,7 @@ test "ending the child frees nothing, and leaves the parent's stack copy-on-writ
 }
 
 test "the tour in README.md goes as it says" {
-  var student = Student.new(fork_app())
+  var student = Student.load()
   expect student.press("05a7\rwu{down}\rx08mk\x1b+\rl{down.repeat(3)}w")
     .contains("Copied to page 0x07")
   expect student.press("mk\r").contains("Ended pid 4, and freed 1 page")
@@ -115,7 +109,7 @@ const full_machine = """
   """
 
 test "a full machine can fork, and what was shared stays shared" {
-  var student = student_with(full_machine)
+  var student = Student.load(full_machine)
   expect dialog_text(student.press("+"))
     == "The child would be pid 6. It gets a copy of 3 tables, but of no page. "
       + "1 entry turns copy-on-write. 4 entries stay shared for writing. 0 other entries don't change. "
@@ -136,10 +130,8 @@ test "a full machine can fork, and what was shared stays shared" {
 }
 
 test "an invented buffer stays shared through a fork, even with nobody else left to map it" {
-  var student = Student.new(App.new(invent.from_seed(7), ""))
-  rows = list_rows(student.press(""))
-  server = rows.find_where(row => row.starts_with("12 server")) else panic("it's running")
-  expect dialog_text(student.press("{down.repeat(server)}+"))
+  var student = Student.at_server()
+  expect dialog_text(student.press("+"))
     == "The child would be pid 33. It gets a copy of 15 tables, but of no page. "
       + "4 entries turn copy-on-write. 2 entries stay shared for writing. 8 other entries don't change. "
       + "To write to all its copy-on-write entries, the child would need 5 pages. 17 pages are free."
@@ -152,7 +144,7 @@ test "an invented buffer stays shared through a fork, even with nobody else left
 }
 
 test "a process that maps nothing can fork, and with no process there's nothing to fork" {
-  var student = student_with("levels 2 2\noffset 4\npages 1\nprocess 9 idle")
+  var student = Student.load("levels 2 2\noffset 4\npages 1\nprocess 9 idle")
   expect dialog_text(student.press(each("+", "l+")))
     == "The child would be pid 10. It gets a copy of 1 table, but of no page. "
       + "0 entries turn copy-on-write. 0 entries stay shared for writing. 0 other entries don't change. "
@@ -166,9 +158,9 @@ test "a process that maps nothing can fork, and with no process there's nothing 
 test "a fork is refused if a snapshot couldn't hold the child's pid" {
   text = "levels 2 2\noffset 4\npages 1\nprocess 1 a\n0 0 writable\nprocess {1 << 56} last"
   keys = each("", "l")
-  expect after_loading(text, "{keys}+").ends_with(" larger than a snapshot can hold.")
-  expect after_loading(text, "{keys}+ ") == after_loading(text, keys)
-  expect after_loading(text, "{keys}+u").ends_with(" There's nothing to undo.")
+  expect after("{keys}+", loading: text).ends_with(" larger than a snapshot can hold.")
+  expect after("{keys}+ ", loading: text) == after(keys, loading: text)
+  expect after("{keys}+u", loading: text).ends_with(" There's nothing to undo.")
 }
 
 // Pid 1 has page 0 in two entries, pages 2 and 5 with another process, and page 1 as shared-write.
@@ -190,7 +182,7 @@ const every_kind_of_sharing = """
   """
 
 test "an ending goes by other processes, the list by other entries, and a fork by writes in place" {
-  var student = student_with(every_kind_of_sharing)
+  var student = Student.load(every_kind_of_sharing)
   expect list_rows(student.press(""))[0] == "1 a 6 2 4"
   expect dialog_text(student.press("k"))
     == "This frees what nobody else maps, 4 pages (64 B): 0x00 0x01 0x03 0x04 "

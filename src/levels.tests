@@ -1,15 +1,14 @@
 // Reads the drawn tables as a student would, and compares them with the snapshot that was loaded.
 // Addresses are strings of bits here, so that none of the program's own arithmetic is used.
 import ./samples { FewPids, are_mixed }
-import ./screens { Student, down, left, right, screen_of, up }
-import ./snapshot
+import ./screens { Student, down, left, one_line, paste, right, up }
 
 // A line of a snapshot. `bits` is the virtual address, without its offset.
 data Mapped { pid: Pid, bits: Text, page: Page, access: Access }
 
 fn number_of(bits: Str) -> Int { bits.parse_digits(2) else panic("not binary") }
 
-fn load(shape: Shape, lines: [Mapped]) -> App {
+fn snapshot_of(shape: Shape, lines: [Mapped]) -> Text {
   var text = "levels {shape.levels.map(bits => "{bits}").join(" ")}\n"
   text.add("offset {shape.offset_bits}\npages 65536\n")
   for pid in 1..=3 {
@@ -20,7 +19,7 @@ fn load(shape: Shape, lines: [Mapped]) -> App {
     }
   }
 
-  App.new(snapshot.parse(text), "")
+  text
 }
 
 // These are the marks that the help dialog explains.
@@ -102,7 +101,7 @@ fn check_lookup(screen: Str, shape: Shape, own: [Mapped], typed: Str) {
     }
   }
 
-  said = screen.words().list().join(" ")
+  said = one_line(screen)
   if used > typed.size {
     expect said.contains(" an entry in the level {reached + 1} table.")
   } else if own.first_where(line => line.bits == typed[..used]) is some(line) {
@@ -137,7 +136,7 @@ fn check_ruler(screen: Str, shape: Shape, typed: Str) {
     start += width
   }
 
-  lines = screen.lines().map(line => line.words().list().join(" "))
+  lines = screen.lines().map(line => one_line(line))
   expect lines.has(ranges.join(" ")) and lines.has(groups.join(" "))
 }
 
@@ -145,7 +144,7 @@ test "a lookup that stops at any level of an x86-64 shape shows the entry that f
   shape = Shape { levels: [9, 9, 9, 9], offset_bits: 12 }
   own: List<Mapped> = [Mapped { pid: 1, bits: "1".repeat(36), page: 8, access: each(Access.all) }]
   address = "1".repeat(each(0, 9, 18, 27, 36)).pad_end(48, '0')
-  screen = screen_of(load(shape, own), number_of(address).hex(12))
+  screen = Student.load(snapshot_of(shape, own)).press(number_of(address).hex(12))
   expect drawn_tables(screen).size == 3
   check_lookup(screen, shape, own, address)
 }
@@ -190,14 +189,9 @@ test "the drawn tables and the answer agree with the snapshot, for any shape and
 
   // Part of an address is typed in binary, and a whole one is typed or pasted in hex.
   typed = address.to_radix(2, total)[..total - (untyped else 0) % (total + 1)]
-  whole = if is_pasted {
-    "\x1b[200~{address.hex(1)}\x1b[201~"
-  } else {
-    address.hex(total.ceil_div(4))
-  }
-
+  whole = if is_pasted { paste(address.hex(1)) } else { address.hex(total.ceil_div(4)) }
   keys = if untyped is none { whole } else { "\r\t{typed}" }
-  screen = screen_of(load(shape, lines), down.repeat(pid - 1) + keys, size)
+  screen = Student.load(snapshot_of(shape, lines), size).press(down.repeat(pid - 1) + keys)
   expect screen.contains(" in p{pid} (pid {pid})")
   check_lookup(screen, shape, lines.filter(line => line.pid == pid), typed)
 }
@@ -231,7 +225,7 @@ test "the tables agree with the snapshot wherever the arrows lead, and after a c
   // With only two pages, most have another mapper to climb to.
   lines = lines_near(shape, address, nearby.map(near => Nearby { ..near, page: near.page % 2 }))
   start = lines[0]
-  var student = Student.new(load(shape, lines))
+  var student = Student.load(snapshot_of(shape, lines))
   listed = student.press(down.repeat(start.pid - 1) + "\r\t{start.bits}\r")
   expect listed.contains("Physical page 0x0{start.page},") and named_pid(listed) == start.pid
 

@@ -1,8 +1,7 @@
-import ./screens { Student, after, after_loading, down, fork_app, list_rows, screen_of, up }
-import ./snapshot
+import ./screens { Student, after, down, list_rows, up }
 
 test "l lists a process's entries, from the overview or from its tables" {
-  screen = screen_of(fork_app(), each("l", "\rl", "05a7l", "08l"))
+  screen = Student.load().press(each("l", "\rl", "05a7l", "08l"))
   expect screen.contains("shell (pid 1) has 4 mappings.")
   expect list_rows(screen) == [
     "0x0400 shell code 0x01 read-only 1 faults",
@@ -38,8 +37,8 @@ test "Enter opens the tables at the row's address, and Esc and m lead back" {
 
 test "an empty list says so, and has nothing to open or write to" {
   idle = "levels 2 2\noffset 4\npages 4\nprocess 9 idle"
-  expect after_loading(idle, "l").contains("idle (pid 9) maps nothing.")
-  expect after_loading(idle, each("l\r", "lw", "l{down}")) == after_loading(idle, "l")
+  expect after("l", loading: idle).contains("idle (pid 9) maps nothing.")
+  expect after(each("l\r", "lw", "l{down}"), loading: idle) == after("l", loading: idle)
 }
 
 test "l does nothing where no process is chosen" {
@@ -50,7 +49,7 @@ test "l does nothing where no process is chosen" {
 test "a long list scrolls through every entry by rising address" {
   var text = "levels 3 3\noffset 4\npages 64\nprocess 1 a\n"
   for number in reverse 0..40 { text.add("{number * 16} {63 - number} writable\n") }
-  var student = Student.new(App.new(snapshot.parse(text), ""))
+  var student = Student.load(text)
   _ = student.press("l")
   for number in 0..40 {
     address = "0x{number.hex(2)}0"

@@ -1,7 +1,6 @@
 // A student writes, protects, forks, ends processes and undoes, by keys. After each step, the
 // overview, every physical page's screen and every list of mappings have to agree with a plain list
 // of mappings.
-import ./app { App }
 import ./machine { Access }
 import ./samples { build }
 import ./screens { Student, dialog_text, down, list_rows, one_line, right }
@@ -264,7 +263,7 @@ fn start(rows: [samples.Row], size: (Int, Int)) -> (Student, Model) {
     }),
   }
 
-  (Student.new(App.new(built, ""), size), model)
+  (Student.new(built, size), model)
 }
 
 test "the screens agree with a plain list through writes, protections, endings and undos" (

@@ -1,4 +1,4 @@
-import ./screens { after, after_loading, down, right }
+import ./screens { after, down, right }
 
 test "the total counts each shared page once" {
   expect after("")
@@ -38,22 +38,23 @@ const mapped_twice = """
   """
 
 test "a process that maps a page twice has one page, and is one process" {
-  screen = after_loading(mapped_twice, "")
+  screen = after("", loading: mapped_twice)
   expect screen.contains("│ 1 twice 2 1 1 │") and screen.contains("│ 2 once 1 1 0 │")
   expect screen.contains("◆00 ■01 ·02 ·03") and screen.contains("twice (pid 1) maps 2 pages")
-  expect after_loading(mapped_twice, "\t").contains("mapped by 3 entries in 2 processes,")
-  expect after_loading(mapped_twice, "\t{right}").contains("mapped by 2 entries in 1 process,")
+  expect after("\t", loading: mapped_twice).contains("mapped by 3 entries in 2 processes,")
+  expect after("\t{right}", loading: mapped_twice).contains("mapped by 2 entries in 1 process,")
 }
 
 test "a long pid isn't cut, so that a child can be told from its parent" {
   parent = 10.pow(each(11..=16))
   others = List.filled_by(each(0, 30), pid => "process {pid} b\n").join("")
-  screen = after_loading("levels 1 1\noffset 1\npages 1\nprocess {parent} a\n{others}", "+\r")
+  screen = after("+\r", loading: "levels 1 1\noffset 1\npages 1\nprocess {parent} a\n{others}")
   expect screen.contains("│ {parent + 1} ") and screen.contains("Pages Shared Own")
   expect screen.contains("□ others · free │")
 }
 
 test "a total is in the largest unit that's exact" {
   (pages, size) = each((1, "64 KiB"), (16, "1 MiB"), (17, "1,088 KiB"), (65_536, "4 GiB"))
-  expect after_loading("levels 1 1\noffset 16\npages {pages}", "").contains(" ({size}). The tables")
+  expect after("", loading: "levels 1 1\noffset 16\npages {pages}")
+    .contains(" ({size}). The tables")
 }

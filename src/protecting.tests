@@ -1,9 +1,6 @@
 // The lesson on protection, by keys.
-import ./app { App }
-import ./invent
 import ./samples { FewPids, Row, build }
-import ./screens { Student, after, after_loading, dialog_text, down, fork_app, list_rows, one_line }
-import ./screens { right, up }
+import ./screens { Student, after, dialog_text, down, list_rows, one_line, right, up }
 
 const is_protected = "A write faults: the entry is protected, and p lifts that."
 const nothing_to_undo = " There's nothing to undo."
@@ -29,7 +26,7 @@ test "p protects a row and lifts the protection, and each is one step to undo" {
 }
 
 test "p works in the tables and on a page's screen, where only that entry faults" {
-  var student = Student.new(fork_app())
+  var student = Student.load()
   tables = one_line(student.press("05a7p"))
   expect tables.contains("▶ 101 0x04 r- ") and tables.contains("0x05a7 → physical 0x04a7")
   expect tables.contains("(globals, read-only). A read succeeds: the entry allows it.")
@@ -52,7 +49,7 @@ test "the entry is read-only under the cursor too, where p has nothing chosen" {
 }
 
 test "a protected entry still maps its page, so another's write copies it" {
-  var student = Student.new(fork_app())
+  var student = Student.load()
   expect list_rows(student.press("0500pm{down}l"))[1]
     == "0x0500 globals 0x04 copy-on-write 1 copies"
   expect list_rows(student.press("{down}w"))[1] == "0x0500 globals 0x07 writable 0 succeeds"
@@ -77,7 +74,7 @@ test "p does nothing where w has no entry to write to" {
   expect after("{keys}p") == after(keys) and after("{keys}pu").ends_with(nothing_to_undo)
 
   idle = "levels 2 2\noffset 4\npages 4\nprocess 9 idle"
-  expect after_loading(idle, "lp") == after_loading(idle, "l")
+  expect after("lp", loading: idle) == after("l", loading: idle)
 }
 
 test "p doesn't reach the entry behind a dialog" {
@@ -86,10 +83,8 @@ test "p doesn't reach the entry behind a dialog" {
 }
 
 test "a shared buffer's writer gets its writing back, and its reader gets none" {
-  var student = Student.new(App.new(invent.from_seed(7), ""))
-  rows = list_rows(student.press(""))
-  server = rows.find_where(row => row.starts_with("12 server")) else panic("it's running")
-  page = student.press("{down.repeat(server)}60b000p\r")
+  var student = Student.at_server()
+  page = student.press("60b000p\r")
   expect page.contains("Page 0x33 is mapped by 5 entries")
   expect accesses(page)
     == ["12 read-only", "14 shared-write", "22 shared-write", "26 shared-write", "32 read-only"]
@@ -109,7 +104,7 @@ fn accesses(screen: Str) -> List<Text> {
 }
 
 test "a child starts with its parent's protection, and each lifts its own" {
-  var student = Student.new(fork_app())
+  var student = Student.load()
   expect dialog_text(student.press("l{down}p+"))
     == "The child would be pid 4. It gets a copy of 7 tables, but of no page. "
       + "1 entry turns copy-on-write. 0 entries stay shared for writing. "
@@ -140,7 +135,7 @@ test "the question about a fork counts protected entries, and the pages that the
     + "the child would need 0 pages, or 2 with its protection lifted."
   start = "The child would be pid 4. It gets a copy of 7 tables, but of no page."
 
-  var student = Student.new(fork_app())
+  var student = Student.load()
   asked = student.press("0500pxff00pm+")
   expect asked.contains("│ 2 entries are protected.  ")
   expect dialog_text(asked)
@@ -153,10 +148,8 @@ test "the question about a fork counts protected entries, and the pages that the
 }
 
 test "a protected shared-write entry needs no page once it's lifted" {
-  var student = Student.new(App.new(invent.from_seed(7), ""))
-  rows = list_rows(student.press(""))
-  server = rows.find_where(row => row.starts_with("12 server")) else panic("it's running")
-  expect dialog_text(student.press("{down.repeat(server)}013000px60b000pm+"))
+  var student = Student.at_server()
+  expect dialog_text(student.press("013000px60b000pm+"))
     == "The child would be pid 33. It gets a copy of 15 tables, but of no page. "
       + "3 entries turn copy-on-write. 1 entry stays shared for writing. "
       + "2 entries are protected. 8 other entries don't change. "
@@ -178,7 +171,7 @@ test "the question warns exactly if the child can't lift its protection and writ
   count = kept.count(row => row.pid == parent)
   presses = protects[..count].map(is_chosen => if is_chosen { "p{down}" } else { "{down}" })
 
-  var student = Student.new(App.new(built, ""))
+  var student = Student.new(built)
   question = dialog_text(student.press("{down.repeat(parent - 1)}l{presses.join("")}+"))
   expect student.press("\rl{presses.join("")}").contains("(pid 4)")
   expect student.app.machine.mappings.all(

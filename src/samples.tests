@@ -15,6 +15,13 @@ pub fn three_processes(page_count: PageCount = 4) -> Machine {
   machine
 }
 
+// A machine of any shape, with one physical page and one process, which maps nothing yet.
+pub fn lonely(shape: Shape, pid: Pid = 1, name: Str = "a") -> Machine {
+  var machine = Machine.new(shape, 1)
+  machine.add_process(pid, name)
+  machine
+}
+
 // There are few of each, so that generated mappings often share a table or a page.
 pub type FewPids = Int where 1 <= it <= 3
 pub type FewPages = Int where 0 <= it < 4

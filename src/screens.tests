@@ -1,6 +1,8 @@
 // Drives the real view with no terminal, for the tests of each screen.
 import extra/term_ui as ui
 import ./app { App }
+import ./invent
+import ./machine { Machine }
 import ./snapshot
 import ./view
 
@@ -12,12 +14,28 @@ pub const left = "\x1b[D"
 // What a terminal sends when this text is pasted.
 pub fn paste(text: Str) -> Text { "\x1b[200~{text}\x1b[201~" }
 
-const fork_example: [u8] = embed "../examples/fork.txt"
+const fork_example_bytes: [u8] = embed "../examples/fork.txt"
+
+// The snapshot that's loaded unless a test gives another.
+pub const fork_example = fork_example_bytes.utf8_lossy()
 
 pub data Student { app: App, session: ui.Session }
 
-pub fn Student.new(take app: App, size: (Int, Int) = (80, 24)) -> Student {
-  Student { app, session: ui.Session.new(size) }
+pub fn Student.new(take machine: Machine, size: (Int, Int) = (80, 24)) -> Student {
+  Student { app: App.new(machine, "snapshot"), session: ui.Session.new(size) }
+}
+
+pub fn Student.load(text: Str = fork_example, size: (Int, Int) = (80, 24)) -> Student {
+  Student.new(snapshot.parse(text), size)
+}
+
+// On the overview of seed 7's machine, with its server selected, which writes to the shared buffer.
+pub fn Student.at_server() -> Student {
+  var student = Student.new(invent.from_seed(7))
+  rows = list_rows(student.press(""))
+  server = rows.find_where(row => row.starts_with("12 server")) else panic("it's running")
+  _ = student.press(down.repeat(server))
+  student
 }
 
 // Returns the screen after these keys.
@@ -26,22 +44,11 @@ pub fn Student.press(edit self, keys: Str) -> Text {
   @session.render((edit provider) => with ui.View = edit provider { view.show(edit @app) }).text()
 }
 
-pub fn screen_of(take app: App, keys: Str, size: (Int, Int) = (80, 24)) -> Text {
-  var student = Student.new(app, size)
-  student.press(keys)
-}
-
 pub fn one_line(screen: Str) -> Text { screen.words().list().join(" ") }
 
 // The text on the screen after these keys, with one space between words, however they were wrapped.
-pub fn after(keys: Str) -> Text { one_line(screen_of(fork_app(), keys)) }
-
-pub fn fork_app() -> App {
-  App.new(snapshot.parse(fork_example.utf8_lossy()), "snapshot")
-}
-
-pub fn after_loading(text: Str, keys: Str) -> Text {
-  one_line(screen_of(App.new(snapshot.parse(text), "snapshot"), keys))
+pub fn after(keys: Str, loading: Str = fork_example) -> Text {
+  one_line(Student.load(loading).press(keys))
 }
 
 // The words in the dialog that asks about an ending or a fork, without its keys or what's behind
@@ -57,7 +64,7 @@ pub fn dialog_text(screen: Str) -> Text {
     line.char_list()[first..].map(char => "{char}").join("").cut_text("│").0 + " "
   })
 
-  inside.join("").words().list().join(" ")
+  one_line(inside.join(""))
 }
 
 // The rows of the list at the left of the screen, below its titles.

@@ -1,10 +1,10 @@
 import ./invent
 import ./prefix { Radix }
-import ./screens { Student, after, down, fork_app, left, one_line, paste, right, screen_of }
-import ./snapshot
+import ./samples { lonely }
+import ./screens { Student, after, down, left, one_line, paste, right }
 
 test "a whole address is translated, however it's entered" {
-  keys = each("05a7", "\r0x05A7", "\r\t0000010110100111", "\x1b[200~0x5a7\n\x1b[201~", "0f\x7f5a7")
+  keys = each("05a7", "\r0x05A7", "\r\t0000010110100111", paste("0x5a7\n"), "0f\x7f5a7")
   expect after(keys)
     .contains("0x05a7 → physical 0x04a7 It's in page 0x04 (globals, copy-on-write).")
   expect after(keys).contains("A read succeeds") and after(keys).contains("A write copies the page")
@@ -49,12 +49,12 @@ test "the arrows go down the tables and back" {
 test "a key that's refused says why, until the next one" {
   expect after("05a7f").contains("The address is complete.")
   expect after("\r\t2").contains("A bit is 0 or 1.") and not after("\r\t21").contains("A bit is")
-  expect after("\r\x1b[200~10000\x1b[201~").contains("That isn't a 16-bit address in hex.")
+  expect after("\r{paste("10000")}").contains("That isn't a 16-bit address in hex.")
 }
 
 test "a first digit that's too large is refused, and a paste clears the message" {
   text = "levels 2 2\noffset 2\npages 2\nprocess 1 a\n0x3c 1 writable"
-  var student = Student.new(App.new(snapshot.parse(text), ""))
+  var student = Student.load(text)
   refused = student.press("4")
   expect refused.contains("Address 0x__ in")
   expect refused.lines().last() == " That digit is too large: an address here has 6 bits."
@@ -71,9 +71,8 @@ test "the tables mark what's chosen, possible, ruled out and empty" {
 }
 
 test "large tables scroll and slide to keep the chosen entry in view" {
-  x86_64 =
-    snapshot.parse("levels 9 9 9 9\noffset 12\npages 9\nprocess 1 a\n0x7fffffffe000 8 writable")
-  screen = screen_of(App.new(x86_64, ""), "7fffffffe123")
+  x86_64 = "levels 9 9 9 9\noffset 12\npages 9\nprocess 1 a\n0x7fffffffe000 8 writable"
+  screen = Student.load(x86_64).press("7fffffffe123")
   expect screen.contains("▶ 111111110 0x08 rw") and screen.contains("physical 0x08123")
 }
 
@@ -100,7 +99,7 @@ test "the tables that are drawn lead to the answer that's given" (seed: u8, pick
 
   // Flipping one bit of a mapped address makes lookups that stop at every level.
   address = invented.shape.address(own[pick % own.size].route) ^ (1 << (flip % 24))
-  screen = screen_of(App.new(invented, ""), address.hex(6))
+  screen = Student.new(invented).press(address.hex(6))
   marked = marked_entries(screen)
   bits = address.to_radix(2, 24)
   for level, entry in marked[..marked.size - 1] {
@@ -122,8 +121,6 @@ test "an address means the same, typed or pasted, however it's spelled" (
   has_prefix: Bool,
   capitals: [Bool; 16],
 ) {
-  var lonely = Machine.new(shape, 1)
-  lonely.add_process(1, "a")
   digits = (number % (1 << shape.address_bits())).hex(shape.address_bits().ceil_div(4))
   plain = if has_prefix { "0x{digits}" } else { digits }
   spelled = List
@@ -132,13 +129,13 @@ test "an address means the same, typed or pasted, however it's spelled" (
     })
     .join("")
 
-  typed = screen_of(App.new(lonely, ""), spelled)
+  typed = Student.new(lonely(shape)).press(spelled)
   expect typed.contains("Address 0x{digits} in a")
-  expect typed == screen_of(App.new(lonely, ""), "\x1b[200~{spelled}\x1b[201~")
+  expect typed == Student.new(lonely(shape)).press(paste(spelled))
 }
 
 test "a paste is read in the base that typing uses, unless it starts with 0x" {
-  var student = Student.new(fork_app())
+  var student = Student.load()
   expect student.press("\r\t").contains("type it in binary")
   for digits in ["0000010110100111", "10110100111", "0x5a7"] {
     expect student.press("x{paste(digits)}").contains("0x05a7 → physical 0x04a7")
@@ -160,9 +157,7 @@ test "a paste is read in the base that typing uses, unless it starts with 0x" {
 // A student whose machine has this shape, on the overview or in the tables, and typing in this
 // base.
 fn typing_in(radix: Radix, shape: Shape, is_on_overview: Bool) -> Student {
-  var lonely = Machine.new(shape, 1)
-  lonely.add_process(1, "a")
-  var student = Student.new(App.new(lonely, ""))
+  var student = Student.new(lonely(shape))
   expect student.press(if radix is :binary { "\r\t" } else { "\r" })
     .contains("type it in {radix.name}")
   if is_on_overview { _ = student.press("m") }

@@ -1,7 +1,6 @@
 import ./invent
-import ./screens { Student, after, after_loading, down, fork_app, left, right, screen_of, up }
-import ./screens { paste }
-import ./snapshot
+import ./samples { lonely }
+import ./screens { Student, after, down, left, one_line, paste, right, up }
 
 test "every screen's keys fit, down to the last" {
   keys = each("", "\t", "\r", "\r\t", "05a7", "05a7\r", "l")
@@ -21,9 +20,9 @@ test "the help is whole at 80 by 24" {
 }
 
 test "the help has every key and the whole legend, inside its border" {
-  lines = screen_of(fork_app(), "?").lines()
+  lines = Student.load().press("?").lines()
   for row, (key, action) in key_guide {
-    expect screens.one_line(lines[row + 1]).contains("│ {key} {action} │")
+    expect one_line(lines[row + 1]).contains("│ {key} {action} │")
   }
 
   expect after("?").contains("p protect the entry from writes, or lift its protection")
@@ -32,7 +31,7 @@ test "the help has every key and the whole legend, inside its border" {
 }
 
 test "the hints offer p wherever they offer w" {
-  hints = screen_of(fork_app(), each("05a7", "05a7\r", "l")).lines().last() else panic("no lines")
+  hints = Student.load().press(each("05a7", "05a7\r", "l")).lines().last() else panic("no lines")
   expect hints.contains("w write  p protect")
 }
 
@@ -40,7 +39,7 @@ test "m returns to the machine from anywhere" { expect after("8000\r{down}\r\rm"
 
 test "while a dialog is open, other keys and pastes leave the screen as it is" {
   (opens, closes) = each(("k", "\x1b"), ("+", "\x1b"), ("?", "?"))
-  var student = Student.new(fork_app())
+  var student = Student.load()
   overview = student.press("")
   dialog = student.press(opens)
   expect dialog != overview
@@ -52,7 +51,7 @@ test "while a dialog is open, other keys and pastes leave the screen as it is" {
 }
 
 test "q quits while it asks about ending a process" {
-  var student = Student.new(fork_app())
+  var student = Student.load()
   expect student.press("k").contains("q quit")
   _ = student.press("q")
   expect student.session.has_quit()
@@ -63,20 +62,20 @@ const one_page = "levels 2 2\noffset 4\npages 2\n"
 test "a long name doesn't hide which process is about to end, or what that frees" {
   name = "/usr/lib/firefox/firefox -contentproc -childID 3 -isForBrowser ".repeat(3)
   twins = "{one_page}process 41 {name}\nprocess 42 {name}"
-  expect after_loading(twins, "k").contains("(pid 41)?")
-  expect after_loading(twins, "").contains("nobody else maps: 0 pages (0 B).")
-  expect after_loading(twins, "\r").contains("(pid 41)")
+  expect after("k", loading: twins).contains("(pid 41)?")
+  expect after("", loading: twins).contains("nobody else maps: 0 pages (0 B).")
+  expect after("\r", loading: twins).contains("(pid 41)")
 }
 
 test "a long label doesn't hide a page's access" {
   label = "the part of the heap that the parent and the child still share ".repeat(3)
-  screen = after_loading("{one_page}process 1 a\n0 0 read-only {label}", each("00", "00{left}"))
+  screen = after(each("00", "00{left}"), loading: "{one_page}process 1 a\n0 0 read-only {label}")
   expect screen.contains(", read-only).")
 }
 
 test "a page with ten mappers still says that it counts once" {
   mappers = List.filled_by(10, pid => "process {pid} a\n0 0 read-only\n").join("")
-  expect after_loading(one_page + mappers, "00\r").contains("and counts once in the total.")
+  expect after("00\r", loading: one_page + mappers).contains("and counts once in the total.")
 }
 
 // Runs of these make names and labels that are long or wide, or that break lines.
@@ -108,7 +107,7 @@ test "every explanation is whole at 80 by 24, whatever the names and numbers" (
     text.add("process {each_pid} {long_text(name)}\n0 {page} copy-on-write {long_text(label)}\n")
   }
 
-  var student = Student.new(App.new(snapshot.parse(text), ""))
+  var student = Student.load(text)
   own = if pids.size == 1 { "1 page" } else { "0 pages" }
   overview = student.press("")
   expect shows(overview, "(pid {pid}) maps 1 page")
@@ -184,23 +183,22 @@ fn keys_for(choices: [u8]) -> Text {
 }
 
 test "no keys break the screen, at any size" (seed: u8, choices: [u8; 24], size: (Extent, Extent)) {
-  _ = screen_of(App.new(invent.from_seed(seed), ""), keys_for(choices), size)
+  _ = Student.new(invent.from_seed(seed), size).press(keys_for(choices))
 }
 
 test "no keys break the screen, for any shape" (shape: Shape, address: u32, choices: [u8; 24]) {
-  var lonely = Machine.new(shape, 1)
-  lonely.add_process(0, "")
+  var built = lonely(shape, pid: 0, name: "")
   for number in [Int(address), 0] {
     place = Place { pid: 0, route: shape.route(number) }
-    if lonely.mappings.has(place) { continue }
-    lonely.map(place, machine.Mapping { page: 0, access: :copy_on_write, label: "" })
+    if built.mappings.has(place) { continue }
+    built.map(place, machine.Mapping { page: 0, access: :copy_on_write, label: "" })
   }
 
-  _ = screen_of(App.new(lonely, ""), keys_for(choices))
+  _ = Student.new(built).press(keys_for(choices))
 }
 
 test "q quits after any keys, and nothing else does" (seed: u8, choices: [u8; 6]) {
-  var student = Student.new(App.new(invent.from_seed(seed), ""))
+  var student = Student.new(invent.from_seed(seed))
   _ = student.press(keys_for(choices))
   expect not student.session.has_quit()
   _ = student.press("q")
@@ -215,7 +213,7 @@ type Action =
   | resize(Extent, Extent)
 
 test "no click, paste or resize breaks the screen" (seed: u8, actions: [Action; 16]) {
-  var student = Student.new(App.new(invent.from_seed(seed), ""))
+  var student = Student.new(invent.from_seed(seed))
   for action in actions {
     match action {
       :keys(choice) => student.session.send_keys(keys_for([choice]), uses_alt: false)
@@ -246,7 +244,7 @@ test "a click selects a page on the map" {
 
 test "a click or the wheel that moves the selection clears the message" {
   (keys, row) = each(("l{down.repeat(3)}p", "│ 0x0500 "), ("05a7\rp", "│ 2 "))
-  var student = Student.new(fork_app())
+  var student = Student.load()
   protected = student.press(keys)
   expect protected.lines().last() == " Protected, and the entry is now read-only. u undoes it."
 
@@ -256,7 +254,7 @@ test "a click or the wheel that moves the selection clears the message" {
   expect not moved.contains("the entry is protected") and moved.trim_end().ends_with("q quit")
 
   undone = student.press("u")
-  expect undone.lines().last() == " Undone." and student.app.machine == fork_app().machine
+  expect undone.lines().last() == " Undone." and student.app.machine == Student.load().app.machine
 }
 
 // Keys that leave a message, on each screen. Some take away the row that was selected, or move the
@@ -285,7 +283,7 @@ test "on every screen, a message lasts until the mouse moves the selection, and 
 ) {
   set_time_limit(120s)
   for keys in keys_with_messages {
-    var student = Student.new(fork_app())
+    var student = Student.load()
     message = student.press(keys).lines().last() else panic("no lines")
     expect not message.ends_with("q quit")
 
