@@ -1,17 +1,21 @@
 // The whole lesson, by keys: fork, write, end.
-import ./screens { Student, after, dialog_text, down, list_rows, one_line, right, up }
-
-const warning = "Too few pages are free, so some writes would fault."
+import ./screens { ForkQuestion, Student, after, dialog_text, down, list_rows, one_line, right, up }
 
 test "+ asks first, on the list of processes or of mappings" {
   keys = each("", "l", "05a7l{down}")
   screen = Student.load().press("{keys}+")
   expect screen.contains("Fork shell (pid 1)?")
   expect dialog_text(screen)
-    == "The child would be pid 4. It gets a copy of 7 tables, but of no page. "
-      + "1 entry turns copy-on-write. 0 entries stay shared for writing. 3 other entries don't change. "
-      + "To write to all its copy-on-write entries, the child would need 2 pages. 1 page is free. "
-      + warning
+    == ForkQuestion {
+      child: 4,
+      tables: 7,
+      turned: 1,
+      in_place: 0,
+      others: 3,
+      needed: 2,
+      free: 1,
+      warns: true,
+    }.text()
 
   expect after("{keys}+\x1b") == after(keys)
   expect after("{keys}+\x1bu").contains("There's nothing to undo.")
@@ -111,10 +115,16 @@ const full_machine = """
 test "a full machine can fork, and what was shared stays shared" {
   var student = Student.load(full_machine)
   expect dialog_text(student.press("+"))
-    == "The child would be pid 6. It gets a copy of 3 tables, but of no page. "
-      + "1 entry turns copy-on-write. 4 entries stay shared for writing. 0 other entries don't change. "
-      + "To write to all its copy-on-write entries, the child would need 1 page. 0 pages are free. "
-      + warning
+    == ForkQuestion {
+      child: 6,
+      tables: 3,
+      turned: 1,
+      in_place: 4,
+      others: 0,
+      needed: 1,
+      free: 0,
+      warns: true,
+    }.text()
 
   expect list_rows(student.press("\r")) == ["5 a 4 4 0", "2 b 1 1 0", "6 a child 4 4 0"]
   expect list_rows(student.press(each("l", "{up}{up}l"))) == [
@@ -132,9 +142,16 @@ test "a full machine can fork, and what was shared stays shared" {
 test "an invented buffer stays shared through a fork, even with nobody else left to map it" {
   var student = Student.at_server()
   expect dialog_text(student.press("+"))
-    == "The child would be pid 33. It gets a copy of 15 tables, but of no page. "
-      + "4 entries turn copy-on-write. 2 entries stay shared for writing. 8 other entries don't change. "
-      + "To write to all its copy-on-write entries, the child would need 5 pages. 17 pages are free."
+    == ForkQuestion {
+      child: 33,
+      tables: 15,
+      turned: 4,
+      in_place: 2,
+      others: 8,
+      needed: 5,
+      free: 17,
+      warns: false,
+    }.text()
 
   _ = student.press("\x1b{down}")
   for pid in [14, 22, 26, 32] { expect student.press("k\r").contains("Ended pid {pid},") }
@@ -146,9 +163,16 @@ test "an invented buffer stays shared through a fork, even with nobody else left
 test "a process that maps nothing can fork, and with no process there's nothing to fork" {
   var student = Student.load("levels 2 2\noffset 4\npages 1\nprocess 9 idle")
   expect dialog_text(student.press(each("+", "l+")))
-    == "The child would be pid 10. It gets a copy of 1 table, but of no page. "
-      + "0 entries turn copy-on-write. 0 entries stay shared for writing. 0 other entries don't change. "
-      + "To write to all its copy-on-write entries, the child would need 0 pages. 1 page is free."
+    == ForkQuestion {
+      child: 10,
+      tables: 1,
+      turned: 0,
+      in_place: 0,
+      others: 0,
+      needed: 0,
+      free: 1,
+      warns: false,
+    }.text()
 
   expect list_rows(student.press("\r")) == ["9 idle 0 0 0", "10 idle child 0 0 0"]
   expect student.press("k\rk\r+").lines().last() == " There's no process to fork."
@@ -191,10 +215,16 @@ test "an ending goes by other processes, the list by other entries, and a fork b
   other_entries = list_rows(student.press("\x1bl")).map(row => "{row.words().list()[3]}")
   expect other_entries.join(" ") == "1 1 0 1 0 0 1"
   expect dialog_text(student.press("{down.repeat(5)}p{down}p+"))
-    == "The child would be pid 3. It gets a copy of 3 tables, but of no page. "
-      + "1 entry turns copy-on-write. 3 entries stay shared for writing. "
-      + "2 entries are protected. 1 other entry doesn't change. "
-      + "To write to all its copy-on-write entries, "
-      + "the child would need 1 page, or 3 with its protection lifted. 2 pages are free. "
-      + warning
+    == ForkQuestion {
+      child: 3,
+      tables: 3,
+      turned: 1,
+      in_place: 3,
+      protected: 2,
+      others: 1,
+      needed: 1,
+      needed_lifted: 3,
+      free: 2,
+      warns: true,
+    }.text()
 }

@@ -1,7 +1,7 @@
 // Reads the drawn tables as a student would, and compares them with the snapshot that was loaded.
 // Addresses are strings of bits here, so that none of the program's own arithmetic is used.
 import ./samples { FewPids, are_mixed }
-import ./screens { Student, down, left, one_line, paste, right, up }
+import ./screens { Student, down, drawn_tables, left, one_line, paste, right, up }
 
 // A line of a snapshot. `bits` is the virtual address, without its offset.
 data Mapped { pid: Pid, bits: Text, page: Page, access: Access }
@@ -35,22 +35,6 @@ table legend(access: Access) -> Str {
 fn content_at(own: [Mapped], bits: Str) -> Text {
   line = own.first_where(line => line.bits.starts_with(bits)) else return "-"
   if line.bits == bits { "0x{line.page.hex(2)} {legend(line.access)}" } else { "table" }
-}
-
-// The rows of each table on the screen, by the level in its title, from left to right.
-fn drawn_tables(screen: Str) -> Map<Int, List<Text>> {
-  lines = screen.lines().map(line => line.pad_end(200).char_list())
-  top = lines.find_where(line => line.has('╮')) else panic("no table is drawn")
-  var tables = Map<Int, List<Text>>()
-  for first, corner in lines[top] {
-    if corner != '╭' or lines[top][first + 1] != ' ' { continue }
-    last = first + (lines[top][first..].find('╮') else panic("a table is cut off"))
-    level = lines[top][first + "_ level ".size].to_digit(10) else panic("a table has no title")
-    rows = lines[top + 1..].filter(line => line[first] == '│')
-    tables[level - 1] = rows.map(row => row[first + 1..last].map(char => "{char}").join(""))
-  }
-
-  tables
 }
 
 // `above` is the bits that lead to this table, and `typed` those that have been typed for it.

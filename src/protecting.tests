@@ -1,6 +1,6 @@
 // The lesson on protection, by keys.
 import ./samples { FewPids, Row, build }
-import ./screens { Student, after, dialog_text, down, list_rows, one_line, right, up }
+import ./screens { ForkQuestion, Student, after, dialog_text, down, list_rows, one_line, right, up }
 
 const is_protected = "A write faults: the entry is protected, and p lifts that."
 const nothing_to_undo = " There's nothing to undo."
@@ -106,12 +106,18 @@ fn accesses(screen: Str) -> List<Text> {
 test "a child starts with its parent's protection, and each lifts its own" {
   var student = Student.load()
   expect dialog_text(student.press("l{down}p+"))
-    == "The child would be pid 4. It gets a copy of 7 tables, but of no page. "
-      + "1 entry turns copy-on-write. 0 entries stay shared for writing. "
-      + "1 entry is protected. 2 other entries don't change. "
-      + "To write to all its copy-on-write entries, "
-      + "the child would need 1 page, or 2 with its protection lifted. 1 page is free. "
-      + "Too few pages are free, so some writes would fault."
+    == ForkQuestion {
+      child: 4,
+      tables: 7,
+      turned: 1,
+      in_place: 0,
+      protected: 1,
+      others: 2,
+      needed: 1,
+      needed_lifted: 2,
+      free: 1,
+      warns: true,
+    }.text()
 
   protected = "0x0500 globals 0x04 read-only 2 faults"
   expect list_rows(student.press("\r{up.repeat(3)}l"))[1] == protected
@@ -129,18 +135,25 @@ test "a stack that's protected through a fork lifts to copy-on-write, in parent 
 }
 
 test "the question about a fork counts protected entries, and the pages that they'd need" {
-  counts = "0 entries turn copy-on-write. 0 entries stay shared for writing. "
-    + "2 entries are protected. 2 other entries don't change. "
-    + "To write to all its copy-on-write entries, "
-    + "the child would need 0 pages, or 2 with its protection lifted."
-  start = "The child would be pid 4. It gets a copy of 7 tables, but of no page."
+  question = ForkQuestion {
+    child: 4,
+    tables: 7,
+    turned: 0,
+    in_place: 0,
+    protected: 2,
+    others: 2,
+    needed: 0,
+    needed_lifted: 2,
+    free: 1,
+    warns: true,
+  }
 
   var student = Student.load()
   asked = student.press("0500pxff00pm+")
   expect asked.contains("│ 2 entries are protected.  ")
-  expect dialog_text(asked)
-    == "{start} {counts} 1 page is free. Too few pages are free, so some writes would fault."
-  expect dialog_text(student.press("\x1b{down}k\r{up}+")) == "{start} {counts} 2 pages are free."
+  expect dialog_text(asked) == question.text()
+  expect dialog_text(student.press("\x1b{down}k\r{up}+"))
+    == ForkQuestion { ..question, free: 2, warns: false }.text()
 
   expect student.press("\r0500pxff00p").contains("in shell child (pid 4)")
   expect student.press("x0500w").contains("Copied to page 0x03")
@@ -150,11 +163,18 @@ test "the question about a fork counts protected entries, and the pages that the
 test "a protected shared-write entry needs no page once it's lifted" {
   var student = Student.at_server()
   expect dialog_text(student.press("013000px60b000pm+"))
-    == "The child would be pid 33. It gets a copy of 15 tables, but of no page. "
-      + "3 entries turn copy-on-write. 1 entry stays shared for writing. "
-      + "2 entries are protected. 8 other entries don't change. "
-      + "To write to all its copy-on-write entries, "
-      + "the child would need 4 pages, or 5 with its protection lifted. 17 pages are free."
+    == ForkQuestion {
+      child: 33,
+      tables: 15,
+      turned: 3,
+      in_place: 1,
+      protected: 2,
+      others: 8,
+      needed: 4,
+      needed_lifted: 5,
+      free: 17,
+      warns: false,
+    }.text()
 }
 
 type FewPageCounts = Int where 4 <= it <= 8

@@ -67,9 +67,60 @@ pub fn dialog_text(screen: Str) -> Text {
   one_line(inside.join(""))
 }
 
+// What the question about a fork should say. The last two are left out where it should say nothing
+// of protection.
+pub data ForkQuestion {
+  child: Int,
+  tables: Int,
+  turned: Int,
+  in_place: Int,
+  others: Int,
+  needed: Int,
+  free: Int,
+  warns: Bool,
+  protected: Int? = none,
+  needed_lifted: Int? = none,
+}
+
+// As `dialog_text` would read it.
+pub fn ForkQuestion.text(self) -> Text {
+  protected = @protected.map(count => "{counted(count, "entry is", "entries are")} protected. ")
+  lifted = @needed_lifted.map(count => ", or {count} with its protection lifted")
+  "The child would be pid {@child}. "
+    + "It gets a copy of {counted(@tables, "table", "tables")}, but of no page. "
+    + "{counted(@turned, "entry turns", "entries turn")} copy-on-write. "
+    + "{counted(@in_place, "entry stays", "entries stay")} shared for writing. "
+    + (protected else "")
+    + "{counted(@others, "other entry doesn't", "other entries don't")} change. "
+    + "To write to all its copy-on-write entries, "
+    + "the child would need {counted(@needed, "page", "pages")}{lifted else ""}. "
+    + "{counted(@free, "page is", "pages are")} free."
+    + if @warns { " Too few pages are free, so some writes would fault." } else { "" }
+}
+
+fn counted(count: Int, one: Str, many: Str) -> Text {
+  "{count} {if count == 1 { one } else { many }}"
+}
+
 // The rows of the list at the left of the screen, below its titles.
 pub fn list_rows(screen: Str) -> List<Text> {
   boxed = screen.lines().filter(line => line.starts_with("│"))
   rows = boxed[1..].map(line => one_line(line.trim_prefix("│").cut_text("│").0))
   rows.filter(row => not row.is_empty())
+}
+
+// The rows of each table on the screen, by the level in its title, from left to right.
+pub fn drawn_tables(screen: Str) -> Map<Int, List<Text>> {
+  lines = screen.lines().map(line => line.pad_end(200).char_list())
+  top = lines.find_where(line => line.has('╮')) else panic("no table is drawn")
+  var tables = Map<Int, List<Text>>()
+  for first, corner in lines[top] {
+    if corner != '╭' or lines[top][first + 1] != ' ' { continue }
+    last = first + (lines[top][first..].find('╮') else panic("a table is cut off"))
+    level = lines[top][first + "_ level ".size].to_digit(10) else panic("a table has no title")
+    rows = lines[top + 1..].filter(line => line[first] == '│')
+    tables[level - 1] = rows.map(row => row[first + 1..last].map(char => "{char}").join(""))
+  }
+
+  tables
 }

@@ -1,7 +1,7 @@
 import ./invent
 import ./prefix { Radix }
 import ./samples { lonely }
-import ./screens { Student, after, down, left, one_line, paste, right }
+import ./screens { Student, after, down, drawn_tables, left, one_line, paste, right }
 
 test "a whole address is translated, however it's entered" {
   keys = each("05a7", "\r0x05A7", "\r\t0000010110100111", paste("0x5a7\n"), "0f\x7f5a7")
@@ -76,21 +76,6 @@ test "large tables scroll and slide to keep the chosen entry in view" {
   expect screen.contains("▶ 111111110 0x08 rw") and screen.contains("physical 0x08123")
 }
 
-// The entries that are marked as chosen or failed, from the leftmost table to the rightmost.
-fn marked_entries(screen: Str) -> List<Text> {
-  var found = List<(Int, Text)>()
-  for line in screen.lines() {
-    chars = line.char_list()
-    for column in 1..chars.size - 15 {
-      if chars[column - 1] == '│' and chars[column] is '▶' | '✗' {
-        found.push((column, chars[column..column + 11].map(char => "{char}").join("").trim()))
-      }
-    }
-  }
-
-  found.sorted().map(pair => pair.1)
-}
-
 // This reads the screen as a student would, and works the address out by the teaching shape alone.
 test "the tables that are drawn lead to the answer that's given" (seed: u8, pick: u8, flip: u8) {
   invented = invent.from_seed(seed)
@@ -100,16 +85,18 @@ test "the tables that are drawn lead to the answer that's given" (seed: u8, pick
   // Flipping one bit of a mapped address makes lookups that stop at every level.
   address = invented.shape.address(own[pick % own.size].route) ^ (1 << (flip % 24))
   screen = Student.new(invented).press(address.hex(6))
-  marked = marked_entries(screen)
+  rows = drawn_tables(screen).values().flat_map(table_rows => table_rows)
+  marked = rows.filter(row => row.char_list()[0] is '▶' | '✗').map(row => one_line(row))
   bits = address.to_radix(2, 24)
   for level, entry in marked[..marked.size - 1] {
     expect entry == "▶ {bits[level * 3..level * 3 + 3]} table"
   }
 
-  [mark, index, content] = marked[marked.size - 1].words().list() else panic("not an entry")
+  last = marked[marked.size - 1]
+  [mark, index, content, ..] = last.words().list() else panic("not an entry")
   expect index == bits[marked.size * 3 - 3..marked.size * 3]
   if mark == "✗" {
-    expect content == "-" and screen.contains("stopped at level {marked.size}.")
+    expect last == "✗ {index} -" and screen.contains("stopped at level {marked.size}.")
   } else {
     expect marked.size == 4 and screen.contains("physical {content}{(address % 4096).hex(3)}")
   }
