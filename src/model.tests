@@ -195,7 +195,10 @@ fn Student.go_to(edit self, model: Model, row: Row, way: Way) -> Text {
 }
 
 type Way = by_address | by_page | by_list
-type Step = write(u8, Way) | protect(u8, Way) | end(u8) | undo
+
+// With two ways to fork, a third of the steps that are drawn are forks.
+type Step = write(u8, Way) | protect(u8, Way) | fork(u8) | fork_from_list(u8) | end(u8) | undo
+
 type Rows = List<samples.Row> where it.size <= 12
 
 // The model before each change, and the screen that the change was made on.
@@ -220,6 +223,18 @@ fn take_step(edit student: Student, edit model: Model, edit past: Past, step: St
       expect switched.lines().last() == " {notice}"
       expect switched.contains("A write {model.forecast(model.rows[at])}")
       if model != before { past.push((before, screen)) }
+    }
+    :fork(pick) | :fork_from_list(pick) if not model.pids.is_empty() => {
+      row = pick % model.pids.size
+      _ = student.select("processes", row)
+      past.push((before, student.press(if step is :fork_from_list(_) { "l" } else { "" })))
+      question = model.fork(model.pids[row])
+      expect dialog_text(student.press("+")) == question
+      expect student.press("\r").contains(" child (pid {model.pids[model.pids.size - 1]}) maps")
+    }
+    :fork(_) | :fork_from_list(_) => {
+      _ = student.select("processes", 0)
+      expect student.press("+").lines().last() == " There's no process to fork."
     }
     :end(pick) if not model.pids.is_empty() => {
       row = pick % model.pids.size
@@ -266,58 +281,35 @@ fn start(rows: [samples.Row], size: (Int, Int)) -> (Student, Model) {
   (Student.new(built, size), model)
 }
 
-test "the screens agree with a plain list through writes, protections, endings and undos" (
-  rows: Rows,
-  steps: [Step; 6],
-) {
-  set_time_limit(120s)
-  var (student, model) = start(rows, (80, 24))
-  var past: Past = []
+// Each fork makes a longer name and longer lists, and the screen has room for only `most_forks`.
+fn check_steps(rows: Rows, steps: [Step], size: (Int, Int), most_forks: Size) {
+  var (student, model) = start(rows, size)
+  var past: Past = [], forks = 0
   for number, step in steps {
+    if step is :fork(_) | :fork_from_list(_) {
+      if forks == most_forks { continue }
+      forks += 1
+    }
+
     take_step(edit student, edit model, edit past, step)
     check_screens(edit student, model, number)
   }
 }
 
-fn fork_process(
-  edit student: Student,
-  edit model: Model,
-  edit past: Past,
-  row: Size,
-  from_list: Bool,
+test "the screens agree with a plain list through writes, protections, endings and undos" (
+  rows: Rows,
+  steps: [Step; 9],
 ) {
-  _ = student.select("processes", row)
-  past.push((model, student.press(if from_list { "l" } else { "" })))
-  question = model.fork(model.pids[row])
-  expect dialog_text(student.press("+")) == question
-  expect student.press("\r").contains(" child (pid {model.pids[model.pids.size - 1]}) maps")
+  set_time_limit(120s)
+  check_steps(rows, steps, (80, 24), most_forks: 0)
 }
-
-type LessonStep = fork(u8, from_list: Bool) | other(Step)
 
 test "each fork does what its question said, among writes, protections, endings and undos" (
   rows: Rows,
-  steps: [LessonStep; 6],
+  steps: [Step; 9],
 ) {
   set_time_limit(120s)
-
-  // This has room for the longest name and the longest list that six forks can make.
-  var (student, model) = start(rows, (140, 72))
-  var past: Past = []
-  for number, step in steps {
-    match step {
-      :fork(pick, from_list) if not model.pids.is_empty() => {
-        fork_process(edit student, edit model, edit past, pick % model.pids.size, from_list)
-      }
-      :fork(_, _) => {
-        _ = student.select("processes", 0)
-        expect student.press("+").lines().last() == " There's no process to fork."
-      }
-      :other(other) => take_step(edit student, edit model, edit past, other)
-    }
-
-    check_screens(edit student, model, number)
-  }
+  check_steps(rows, steps, (140, 72), most_forks: 6)
 }
 
 // Steps that are drawn at random seldom come back to one entry this often.
@@ -331,7 +323,7 @@ test "an entry is protected and forked, and then parent and child each lift and 
   var (student, model) = start([first] + rows, (140, 72))
   var past: Past = []
   take_step(edit student, edit model, edit past, :protect(0, way))
-  fork_process(edit student, edit model, edit past, first.pid - 1, from_list: false)
+  take_step(edit student, edit model, edit past, :fork(u8(first.pid - 1)))
   childs = model.rows.find_where(row => row.pid == 4 and row.number == first.number)
     else panic("the child has the entry too")
   for at in if is_child_first { [childs, 0] } else { [0, childs] } {
