@@ -184,21 +184,21 @@ shown as read-only, the reason that's given for a read or a write, the counts of
 processes, the list of pages that ending a process keeps, a child's name and its place in the list,
 and the warning that too few pages are free.
 
-- src/levels.tests loads snapshots of any shape, types all or part of an address in any process, or
+- src/view/level_boxes.tests loads snapshots of any shape, types all or part of an address in any process, or
   moves by the arrows and climbs from a page, and reads the screen as a student would. Every drawn
   entry, the address's bits, and the physical address or the level that failed have to agree with
   the snapshot.
-- src/tables.tests pastes any address in either base, and expects the screen that typing it gives.
-- src/model.tests writes, protects, lifts, forks, ends processes and undoes by keys, on a small
+- src/view/tables_screen.tests pastes any address in either base, and expects the screen that typing it gives.
+- src/view/model.tests writes, protects, lifts, forks, ends processes and undoes by keys, on a small
   machine. Each question has to match what then happens. After each step, the overview, every page's
   screen and every list of mappings have to agree with a plain list.
 - src/protection.tests protects any entries, forks and lifts every protection. That has to give the
   machine that the fork alone would.
-- src/protecting.tests has the child lift all its protection and write to every copy-on-write entry.
+- src/view/protection_by_keys.tests has the child lift all its protection and write to every copy-on-write entry.
   One of those has to fault exactly if the question warned.
 - src/fork.tests has parent and child write in any order after a fork. Their private writes never
   meet and their shared ones always do, and the child's take as many pages as the question said.
-- src/view.tests checks that long names, labels and numbers push no pid, access, amount or verdict
+- src/view/view.tests checks that long names, labels and numbers push no pid, access, amount or verdict
   out of a sentence at 80 by 24, that a message lasts until the mouse moves the selection, and that
   no key, click, paste or resize causes a panic.
 - test/run.stet plays the largest machine on a real terminal.

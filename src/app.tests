@@ -1,5 +1,5 @@
 import sim
-import ./screens { Student, after, dialog_text, down, list_rows, paste, right }
+import ./view/screen_helpers { Student, after, dialog_text, down, list_rows, paste, right }
 
 test "a write to a copy-on-write page moves the writer to a copy" {
   expect after("05a7w").contains("0x05a7 → physical 0x07a7 It's in page 0x07 (globals, writable).")

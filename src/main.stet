@@ -11,7 +11,7 @@ import ./app { App }
 import ./invent
 import ./machine { Machine }
 import ./snapshot
-import ./view
+import ./view/view
 
 // Explores the page tables of a teaching machine.
 data Options {

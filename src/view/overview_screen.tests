@@ -1,4 +1,4 @@
-import ./screens { after, down, right }
+import ./screen_helpers { after, down, right }
 
 test "the total counts each shared page once" {
   expect after("")

@@ -1,4 +1,4 @@
-import ./screens { Student, after, down, list_rows, up }
+import ./screen_helpers { Student, after, down, list_rows, up }
 
 test "l lists a process's entries, from the overview or from its tables" {
   screen = Student.load().press(each("l", "\rl", "05a7l", "08l"))

@@ -1,7 +1,7 @@
 // Reads the drawn tables as a student would, and compares them with the snapshot that was loaded.
 // Addresses are strings of bits here, so that none of the program's own arithmetic is used.
-import ./samples { FewPids, are_mixed }
-import ./screens { Student, down, drawn_tables, left, one_line, paste, right, up }
+import ../samples { FewPids, are_mixed }
+import ./screen_helpers { Student, down, drawn_tables, left, one_line, paste, right, up }
 
 // A line of a snapshot. `bits` is the virtual address, without its offset.
 data Mapped { pid: Pid, bits: Text, page: Page, access: Access }

@@ -1,4 +1,4 @@
-import ./screens { after, down, right }
+import ./screen_helpers { after, down, right }
 
 test "a page lists everyone who maps it, at their own addresses" {
   screen = after(each("8000\r", "\t{right}{right}\r"))

@@ -1,7 +1,7 @@
-import ./invent
-import ./prefix { Radix }
-import ./samples { lonely }
-import ./screens { Student, after, down, drawn_tables, left, one_line, paste, right }
+import ../invent
+import ../prefix { Radix }
+import ../samples { lonely }
+import ./screen_helpers { Student, after, down, drawn_tables, left, one_line, paste, right }
 
 test "a whole address is translated, however it's entered" {
   keys = each("05a7", "\r0x05A7", "\r\t0000010110100111", paste("0x5a7\n"), "0f\x7f5a7")

@@ -1,5 +1,7 @@
 // The whole lesson, by keys: fork, write, end.
-import ./screens { ForkQuestion, Student, after, dialog_text, down, list_rows, one_line, right, up }
+import ./screen_helpers {
+  ForkQuestion, Student, after, dialog_text, down, list_rows, one_line, right, up,
+}
 
 test "+ asks first, on the list of processes or of mappings" {
   keys = each("", "l", "05a7l{down}")

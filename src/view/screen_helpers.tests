@@ -1,9 +1,9 @@
 // Drives the real view with no terminal, for the tests of each screen.
 import extra/term_ui as ui
-import ./app { App }
-import ./invent
-import ./machine { Machine }
-import ./snapshot
+import ../app { App }
+import ../invent
+import ../machine { Machine }
+import ../snapshot
 import ./view
 
 pub const up = "\x1b[A"
@@ -14,7 +14,7 @@ pub const left = "\x1b[D"
 // What a terminal sends when this text is pasted.
 pub fn paste(text: Str) -> Text { "\x1b[200~{text}\x1b[201~" }
 
-const fork_example_bytes: [u8] = embed "../examples/fork.txt"
+const fork_example_bytes: [u8] = embed "../../examples/fork.txt"
 
 // The snapshot that's loaded unless a test gives another.
 pub const fork_example = fork_example_bytes.utf8_lossy()

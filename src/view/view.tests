@@ -1,6 +1,6 @@
-import ./invent
-import ./samples { lonely }
-import ./screens { Student, after, down, left, one_line, paste, right, up }
+import ../invent
+import ../samples { lonely }
+import ./screen_helpers { Student, after, down, left, one_line, paste, right, up }
 
 test "every screen's keys fit, down to the last" {
   keys = each("", "\t", "\r", "\r\t", "05a7", "05a7\r", "l")

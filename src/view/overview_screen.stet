@@ -24,7 +24,7 @@ table tile_for(users: Users, is_mapped_by_selected: Bool) -> Tile {
   :several | true  => :with_other_process
 }
 
-fn overview(edit app: App) {
+fn overview_screen(edit app: App) {
   ui.autofocus(app.position.pane.name)
 
   // After an undo the focus is a pass behind, so the pane only follows it once it has moved.

@@ -1,15 +1,15 @@
 // What every screen has in common. Each screen, with its keys, is a part of this module.
-part dialogs, help, levels, mappings, overview, page, ruler, tables
+part dialogs, help, level_boxes, mappings_screen, overview_screen, page_screen, ruler, tables_screen
 
 import extra/term_ui as ui
 import extra/tui { Color, Frame, Run, Style }
-import ./app { App, Dialog }
-import ./descent { Descent }
-import ./machine { Access, Entry, Machine, Operation, Outcome, Page, Pid, Place, Users, page_text }
-import ./position { Pane }
-import ./prefix { Prefix }
-import ./shape { Shape }
-import ./words
+import ../app { App, Dialog }
+import ../descent { Descent }
+import ../machine { Access, Entry, Machine, Operation, Outcome, Page, Pid, Place, Users, page_text }
+import ../position { Pane }
+import ../prefix { Prefix }
+import ../shape { Shape }
+import ../words
 
 const strong = Style { bold: true }
 const faint = Style { dim: true }
@@ -33,7 +33,7 @@ pub fn show(edit app: App) {
 
   title_bar(app)
   match copy app.position.screen {
-    :overview => overview(edit app)
+    :overview => overview_screen(edit app)
     :tables(descent) => tables_screen(edit app, descent)
     :page(page, row) => page_screen(edit app, page, row)
     :mappings(pid, row) => mappings_screen(edit app, pid, row)

@@ -1,6 +1,8 @@
 // The lesson on protection, by keys.
-import ./samples { FewPids, Row, build }
-import ./screens { ForkQuestion, Student, after, dialog_text, down, list_rows, one_line, right, up }
+import ../samples { FewPids, Row, build }
+import ./screen_helpers {
+  ForkQuestion, Student, after, dialog_text, down, list_rows, one_line, right, up,
+}
 
 const is_protected = "A write faults: the entry is protected, and p lifts that."
 const nothing_to_undo = " There's nothing to undo."

@@ -1,9 +1,9 @@
 // A student writes, protects, forks, ends processes and undoes, by keys. After each step, the
 // overview, every physical page's screen and every list of mappings have to agree with a plain list
 // of mappings.
-import ./machine { Access }
-import ./samples { build }
-import ./screens { Student, dialog_text, down, list_rows, one_line, right }
+import ../machine { Access }
+import ../samples { build }
+import ./screen_helpers { Student, dialog_text, down, list_rows, one_line, right }
 
 const home = "\x1b[H"
 const all_pages = [0, 1, 2, 3]
