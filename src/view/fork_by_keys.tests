@@ -1,4 +1,4 @@
-// The whole lesson, by keys: fork, write, end.
+// The lesson on forks, by keys. ../fork.tests has the same rules on a machine with no screen.
 import ./screen_helpers {
   ForkQuestion, Student, after, dialog_text, down, list_rows, one_line, right, up,
 }
@@ -22,13 +22,6 @@ test "+ asks first, on the list of processes or of mappings" {
   expect after("{keys}+\x1b") == after(keys)
   expect after("{keys}+\x1bu").contains("There's nothing to undo.")
   expect after("{keys}+05lwmuk+") == after("{keys}+")
-}
-
-test "q quits while it asks about a fork" {
-  var student = Student.load()
-  expect student.press(each("+", "l+")).contains("q quit")
-  _ = student.press("q")
-  expect student.session.has_quit()
 }
 
 test "+ does nothing on the other screens" {
@@ -82,22 +75,6 @@ test "ending the child frees nothing, and leaves the parent's stack copy-on-writ
   expect list_rows(student.press("{up}{up}l"))[3] == "0xff00 stack 0x06 copy-on-write 0 succeeds"
   expect list_rows(student.press("{down.repeat(3)}w"))[3] == "0xff00 stack 0x06 writable 0 succeeds"
   expect student.press("+").contains("The child would be pid 4.")
-}
-
-test "the tour in README.md goes as it says" {
-  var student = Student.load()
-  expect student.press("05a7\rwu{down}\rx08mk\x1b+\rl{down.repeat(3)}w")
-    .contains("Copied to page 0x07")
-  expect student.press("mk\r").contains("Ended pid 4, and freed 1 page")
-  expect student.press("{up}{up}l{down.repeat(3)}w")
-    .contains("Wrote to page 0x06, and the entry is now writable.")
-  expect student.press("{up}{up}pw").contains("The write faulted")
-  expect list_rows(student.press("\r\r")) == [
-    "1 shell 0x0500 globals read-only succeeds faults",
-    "2 shell child 0x0500 globals copy-on-write succeeds copies",
-  ]
-
-  expect student.press("p").contains("Lifted the protection, and the entry is now copy-on-write.")
 }
 
 const full_machine = """

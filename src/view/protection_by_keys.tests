@@ -1,4 +1,4 @@
-// The lesson on protection, by keys.
+// The lesson on protection, by keys. ../protection.tests has it on a machine with no screen.
 import ../samples { FewPids, Row, build }
 import ./screen_helpers {
   ForkQuestion, Student, after, dialog_text, down, list_rows, one_line, right, up,

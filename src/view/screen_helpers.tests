@@ -14,6 +14,14 @@ pub const left = "\x1b[D"
 // What a terminal sends when this text is pasted.
 pub fn paste(text: Str) -> Text { "\x1b[200~{text}\x1b[201~" }
 
+// What a terminal sends for a button that's pressed somewhere in its first 80 by 24 cells.
+pub fn mouse_report(button: Int, column: Int, row: Int) -> Text {
+  "\x1b[<{button};{column % 80 + 1};{row % 24 + 1}M"
+}
+
+// A count of columns or rows, or a place among them, for a test to draw.
+pub type Extent = Int where 0 <= it <= 130
+
 const fork_example_bytes: [u8] = embed "../../examples/fork.txt"
 
 // The snapshot that's loaded unless a test gives another.
