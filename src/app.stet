@@ -92,14 +92,8 @@ pub fn App.switch_radix(edit self) {
 pub fn App.type_digit(edit self, digit: Size) {
   if @position.screen is :overview { @open_selected_process() }
   :tables(descent) = edit @position.screen else return
-  if descent.type_digit(@machine, @radix, digit) { return }
-
-  @notice = if descent.prefix.is_complete() {
-    "The address is complete. Backspace erases a digit, and x starts again."
-  } else if @radix is :binary {
-    "A bit is 0 or 1. Tab switches to hex."
-  } else {
-    "That digit is too large: an address here has {@machine.shape.address_bits()} bits."
+  if not descent.type_digit(@machine, @radix, digit) {
+    @notice = words.digit_refused(descent.prefix, @radix)
   }
 }
 
@@ -125,7 +119,7 @@ pub fn App.paste_address(edit self, text: Str) {
     :tables(descent) = edit @position.screen else return
     descent = Descent.of_address(@machine, descent.pid, radix, address)
   } else {
-    @notice = "That isn't a {bits}-bit address in {radix.name}."
+    @notice = words.paste_refused(@machine.shape, radix)
   }
 }
 
@@ -164,10 +158,10 @@ pub fn App.undo(edit self) {
     none => identical(@machine, old @machine) and @history.items().is_empty()
   }
 
-  earlier = @history.pop() else return @notice.add("There's nothing to undo.")
+  earlier = @history.pop() else return @notice.add(words.nothing_to_undo)
   @machine = Frozen.of(@machine.reverted(earlier.change))
   @position = earlier.position
-  @notice = "Undone."
+  @notice = words.undone
 }
 
 pub fn App.write(edit self, place: Place) {
@@ -272,7 +266,7 @@ pub fn App.end_process(edit self, pid: Pid) {
   freed = changed.end_process(pid)
   @step_to(changed)
   @position.process_row = min(@position.process_row, max(@machine.names.size - 1, 0))
-  @notice = "Ended pid {pid}, and freed {words.page_amount(@machine, freed.size)}. u undoes it."
+  @notice = words.ended(@machine, pid, freed.size)
 }
 
 pub fn App.ask_to_fork(edit self, selected: Pid?) {
@@ -284,9 +278,8 @@ pub fn App.ask_to_fork(edit self, selected: Pid?) {
     @dialog == old @dialog
   }
 
-  parent = selected else return @notice.add("There's no process to fork.")
-  child = @machine.next_pid()
-    else return @notice.add("No fork: the child's pid would be larger than a snapshot can hold.")
+  parent = selected else return @notice.add(words.no_process_to_fork)
+  child = @machine.next_pid() else return @notice.add(words.no_pid_for_child)
   @dialog = :fork(parent, child)
 }
 
@@ -303,5 +296,5 @@ pub fn App.fork(edit self, parent: Pid, child: Pid) {
   @go_to_overview()
   @position.pane = :processes
   @position.process_row = @machine.names.position(child) else panic("the child is running")
-  @notice = "Forked pid {parent} into pid {child}. u undoes it."
+  @notice = words.forked(parent, child)
 }

@@ -1,10 +1,13 @@
-// The sentences that explain the machine to a student.
+// The sentences that the screen shows a student, grouped by where they appear. The view has only
+// captions, the lists of keys, and the few words that join a line's differently styled pieces.
 import printf
 import extra/tui
 import ./descent { Descent }
 import ./machine { ForkPlan, Machine, Mapping, Outcome, Page, Pid, Verdict, page_text }
-import ./prefix { Prefix }
+import ./prefix { Prefix, Radix }
 import ./shape { Shape }
+
+// ## Names and amounts
 
 // The columns that the sentences can spare on an 80 by 24 screen.
 const widest_title = 48
@@ -22,7 +25,7 @@ pub fn process_title(machine: Machine, pid: Pid) -> Text {
 }
 
 // Uses the largest unit that's exact, so that the sizes on the screen always add up.
-pub fn memory_size(machine: Machine, pages: Size) -> Text {
+fn memory_size(machine: Machine, pages: Size) -> Text {
   var amount = pages * machine.shape.page_bytes()
   for unit in ["B", "KiB", "MiB"] {
     if amount == 0 or amount % 1024 != 0 { return "{amount.with_commas()} {unit}" }
@@ -32,9 +35,11 @@ pub fn memory_size(machine: Machine, pages: Size) -> Text {
   "{amount} GiB"
 }
 
-pub fn page_amount(machine: Machine, pages: Size) -> Text {
+fn page_amount(machine: Machine, pages: Size) -> Text {
   "{pages.with_noun("page", "pages")} ({memory_size(machine, pages)})"
 }
+
+// ## The overview, the lists and the help
 
 pub fn machine_total(machine: Machine) -> Text {
   in_use = machine.pages_in_use()
@@ -48,6 +53,8 @@ pub fn process_summary(machine: Machine, pid: Pid) -> Text {
     + "Ending it would free only what nobody else maps: "
     + "{page_amount(machine, machine.freed_by(pid).size)}."
 }
+
+pub const no_process_summary = "No process is running, so every page is free."
 
 pub fn mappings_heading(machine: Machine, pid: Pid, count: Size) -> Text {
   title = process_title(machine, pid)
@@ -68,6 +75,12 @@ pub fn page_summary(machine: Machine, page: Page) -> Text {
   "Page {page_text(page)} is mapped by {mappers.size.with_noun("entry", "entries")} "
     + "in {processes.with_noun("process", "processes")}, and counts once in the total."
 }
+
+pub const table_legend =
+  "In a table, - is an empty entry. A page is r- (read-only), rw (writable), "
+    + "rws (shared-write), cow (copy-on-write) or -- (no access)."
+
+// ## A lookup in the tables
 
 // The code counts levels from 0, and students from 1.
 pub fn level_name(level: Size) -> Text { "level {level + 1}" }
@@ -136,6 +149,8 @@ fn mapped_page(mapping: Mapping) -> Text {
   "page {page_text(mapping.page)} ({purpose}{mapping.current_access().word})"
 }
 
+// ## What a read or a write would do
+
 pub table reason(verdict: Verdict) -> Str {
   :allowed         => "the entry allows it."
   :last_mapper     => "no other entry maps the page, so there's no need for a copy."
@@ -150,6 +165,22 @@ pub table outcome(kind: Outcome) -> Str {
   :succeeds => "succeeds"
   :copies   => "copies the page"
   :faults   => "faults"
+}
+
+// ## The last line: what a key did, or why it did nothing
+
+pub fn digit_refused(prefix: Prefix, radix: Radix) -> Text {
+  if prefix.is_complete() {
+    "The address is complete. Backspace erases a digit, and x starts again."
+  } else if radix is :binary {
+    "A bit is 0 or 1. Tab switches to hex."
+  } else {
+    "That digit is too large: an address here has {prefix.shape.address_bits()} bits."
+  }
+}
+
+pub fn paste_refused(shape: Shape, radix: Radix) -> Text {
+  "That isn't a {shape.address_bits()}-bit address in {radix.name}."
 }
 
 // `page` is what the entry maps after the write.
@@ -174,6 +205,21 @@ pub fn nothing_to_protect(mapping: Mapping) -> Text {
   "The entry is {mapping.current_access().word}, so there's no writing to protect."
 }
 
+pub fn ended(machine: Machine, pid: Pid, pages_freed: Size) -> Text {
+  "Ended pid {pid}, and freed {page_amount(machine, pages_freed)}. u undoes it."
+}
+
+pub fn forked(parent: Pid, child: Pid) -> Text {
+  "Forked pid {parent} into pid {child}. u undoes it."
+}
+
+pub const no_process_to_fork = "There's no process to fork."
+pub const no_pid_for_child = "No fork: the child's pid would be larger than a snapshot can hold."
+pub const undone = "Undone."
+pub const nothing_to_undo = "There's nothing to undo."
+
+// ## The question about an ending
+
 const most_pages_listed = 12
 
 fn page_list(machine: Machine, pages: [Page]) -> Text {
@@ -185,21 +231,29 @@ fn page_list(machine: Machine, pages: [Page]) -> Text {
   if rest > 0 { "{amount}: {listed} and {rest} more" } else { "{amount}: {listed}" }
 }
 
-pub fn would_free(machine: Machine, pid: Pid) -> Text {
+pub fn ending_title(machine: Machine, pid: Pid) -> Text { "End {process_title(machine, pid)}?" }
+
+pub fn ending_frees(machine: Machine, pid: Pid) -> Text {
   "This frees what nobody else maps,\n{page_list(machine, machine.freed_by(pid))}"
 }
 
-pub fn would_keep(machine: Machine, pid: Pid) -> Text {
+pub fn ending_keeps(machine: Machine, pid: Pid) -> Text {
   kept = machine.pages_with_other_processes(pid).keys()
   "It keeps what another process maps too,\n{page_list(machine, kept.sorted())}"
 }
 
-pub fn would_copy(child: Pid, plan: ForkPlan) -> Text {
+// ## The question about a fork
+
+pub fn fork_title(machine: Machine, parent: Pid) -> Text {
+  "Fork {process_title(machine, parent)}?"
+}
+
+pub fn fork_copies(child: Pid, plan: ForkPlan) -> Text {
   "The child would be pid {child}.\n"
     + "It gets a copy of {plan.tables.with_noun("table", "tables")}, but of no page."
 }
 
-pub fn would_mark(plan: ForkPlan) -> Text {
+pub fn fork_entry_counts(plan: ForkPlan) -> Text {
   protected = "{plan.protected.with_noun("entry is", "entries are")} protected.\n"
   "{plan.turned.with_noun("entry turns", "entries turn")} copy-on-write.\n"
     + "{plan.in_place.with_noun("entry stays", "entries stay")} shared for writing.\n"
@@ -207,10 +261,12 @@ pub fn would_mark(plan: ForkPlan) -> Text {
     + "{plan.others.with_noun("other entry doesn't", "other entries don't")} change."
 }
 
-pub fn would_need(plan: ForkPlan) -> Text {
+pub fn fork_pages_needed(plan: ForkPlan) -> Text {
   lifted = ", or {plan.pages_needed_lifted.with_commas()} with its protection lifted"
   "To write to all its copy-on-write entries, "
     + "the child would need {plan.pages_needed.with_noun("page", "pages")}"
     + (if plan.protected > 0 { lifted } else { "" })
     + ". {plan.pages_free.with_noun("page is", "pages are")} free."
 }
+
+pub const fork_warning = "Too few pages are free, so some writes would fault."

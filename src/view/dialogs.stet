@@ -19,10 +19,10 @@ fn dialog_keys(edit app: App, escape_hint: Str) {
 }
 
 fn ending_dialog(edit app: App, pid: Pid) {
-  title = "End {words.process_title(app.machine, pid)}?"
+  title = words.ending_title(app.machine, pid)
   ui.dialog("end", title, width: question_width, gap: 1, () => {
-    ui.text(words.would_free(app.machine, pid), style: Tile.own.style)
-    ui.text(words.would_keep(app.machine, pid), style: Tile.with_other_process.style)
+    ui.text(words.ending_frees(app.machine, pid), style: Tile.own.style)
+    ui.text(words.ending_keeps(app.machine, pid), style: Tile.with_other_process.style)
     if ui.is_pressed(:enter, help: "end it") { app.end_process(pid) }
     dialog_keys(edit app, "leave it running")
   })
@@ -30,15 +30,12 @@ fn ending_dialog(edit app: App, pid: Pid) {
 
 fn fork_dialog(edit app: App, parent: Pid, child: Pid) {
   plan = app.machine.plan_fork(parent)
-  title = "Fork {words.process_title(app.machine, parent)}?"
+  title = words.fork_title(app.machine, parent)
   ui.dialog("fork", title, width: question_width, gap: 1, () => {
-    ui.text(words.would_copy(child, plan))
-    ui.text(words.would_mark(plan))
-    ui.text(words.would_need(plan))
-    if plan.has_too_few_pages() {
-      ui.text("Too few pages are free, so some writes would fault.", style: alarm)
-    }
-
+    ui.text(words.fork_copies(child, plan))
+    ui.text(words.fork_entry_counts(plan))
+    ui.text(words.fork_pages_needed(plan))
+    if plan.has_too_few_pages() { ui.text(words.fork_warning, style: alarm) }
     if ui.is_pressed(:enter, help: "fork it") { app.fork(parent, child) }
     dialog_keys(edit app, "cancel")
   })

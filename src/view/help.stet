@@ -91,10 +91,7 @@ fn help_dialog(edit app: App) {
       }
     })
 
-    ui.text(
-      "In a table, - is an empty entry. A page is r- (read-only), rw (writable), "
-        + "rws (shared-write), cow (copy-on-write) or -- (no access)."
-    )
+    ui.text(words.table_legend)
     if ui.is_pressed(:char('?')) { app.close_dialog() }
     dialog_keys(edit app, "close")
   })

@@ -46,7 +46,7 @@ fn overview_screen(edit app: App) {
     } else if app.selected_pid() is some(pid) {
       ui.text(words.process_summary(app.machine, pid))
     } else {
-      ui.text("No process is running, so every page is free.")
+      ui.text(words.no_process_summary)
     }
   })
 }
