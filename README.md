@@ -1,36 +1,66 @@
 # Down the Page Tables
 
-Descends through a teaching machine's memory maps from process to physical page, and back up to
-everyone who shares that page. It's a full-screen terminal program, made for 80 by 24 or larger.
+This program shows operating systems students how a virtual address becomes a place in memory. It
+invents or loads a small machine. You type an address, follow it down a process's page tables to a
+physical page, and climb back up to everyone who shares that page. You can also write to a page,
+protect it, fork a process or end one, and undo any of those.
 
-     Address 0xff____ in chess (pid 3)   type it in hex
-             level 1  level 2  level 3  level 4  offset
-     bits    23-21    20-18    17-15    14-12    11-0
-     binary  111      111      11·      ···      ············
-     hex     └───f────┘└───f────┘└───_────┘      └_─┘└_─┘└_─┘
+It fills the terminal, and is made for 80 by 24 or larger. To try it, run these two commands in the
+project's folder:
 
-     ╭ level 1 ───────╮╭▶╭ level 2 ───────╮╭▶╭ level 3 ───────╮  ╭ level 4 ───────╮
-     │  000 table     ││ │  000 -         ││ │  000 -         │  │ not reached    │
-     │  001 -         ││ │  001 -         ││ │  001 -         │  │                │
-     │  010 -         ││ │  010 -         ││ │  010 -         │  │                │
-     │  011 -         ││ │  011 -         ││ │  011 -         │  │                │
-     │  100 -         ││ │  100 -         ││ │  100 -         │  │                │
-     │  101 table     ││ │  101 -         ││ │  101 -         │  │                │
-     │  110 -         ││ │  110 -         ││ │· 110 -         │  │                │
-     │▶ 111 table     ├╯ │▶ 111 table     ├╯ │› 111 table     │  │                │
-     ╰────────────────╯  ╰────────────────╯  ╰────────────────╯  ╰────────────────╯
+    stet build
+    tmp/main examples/fork.txt
+
+Then type `05a7`, and the screen shows where that address leads. `?` lists the keys, and `q` quits.
+
+     Address 0x05a7 in shell (pid 1)   type it in hex
+             level 1  level 2  level 3  offset
+     bits    15-13    12-11    10-8     7-0
+     binary  000      00       101      10100111
+     hex     └───0────┘└────5────┘      └a─┘└7─┘
+
+     ╭ level 1 ─────────────╮╭▶╭ level 2 ─────────────╮╭▶╭ level 3 ─────────────╮
+     │▶ 000 table           ├╯ │▶ 00 table            ├╯ │  000 -               │
+     │  001 -               │  │  01 -                │  │  001 -               │
+     │  010 -               │  │  10 -                │  │  010 -               │
+     │  011 -               │  │  11 -                │  │  011 -               │
+     │  100 table           │  ╰──────────────────────╯  │  100 0x01 r-         │
+     │  101 -               │                            │▶ 101 0x04 cow globals│
+     │  110 -               │                            │  110 -               │
+     │  111 table           │                            │  111 -               │
+     ╰──────────────────────╯                            ╰──────────────────────╯
+
+     0x05a7 → physical 0x04a7
+     It's in page 0x04 (globals, copy-on-write).
+     A read succeeds: the entry allows it.
+     A write copies the page: another entry maps it, so the writer gets its own.
+
+## How far to trust it
+
+What the program works out about the machine is proved, for every machine. An address leads to the
+page that the tables hold, and a failed lookup names the level where it stopped. A shared page
+counts once, and ending a process frees only what nobody else maps. Writes, protection and forks
+change the tables as described below, and undo brings back the machine exactly.
+
+Reading keys and snapshots, inventing machines and drawing the screen are only tested. So is the
+warning that a fork's child would run out of pages. The proofs don't rule out a crash. The full
+lists begin at [What's proved](#whats-proved).
 
 ## Running it
 
-    stet build                            # writes tmp/main
+`stet build` writes the program to tmp/main, which you can run in these ways:
+
     tmp/main                              # invents a machine
     tmp/main --seed 7                     # invents the same one every time
     tmp/main examples/fork.txt            # loads a snapshot
     tmp/main --seed 7 --print > mine.txt  # writes a snapshot to edit
 
-The screen needs the keyboard on standard input, so a snapshot can't be piped to it there.
+A snapshot can't be piped to the screen on standard input, since the screen reads the keyboard
+there. Save the snapshot in a file, and give the file's name.
 
-`?` lists the keys, and `q` quits. For a first tour, load examples/fork.txt:
+## A tour
+
+Start afresh with `tmp/main examples/fork.txt`, and follow an address down and back up:
 
 1. Type `05a7`. Each digit narrows the shell's tables, until they lead to physical page 0x04.
 2. Press Enter to open that page. The shell and its child both map it, so a write would copy it.
@@ -58,6 +88,8 @@ Then protect a page from writes, as a debugger or a garbage collector would:
     page. The fault comes from one entry, and not from the physical page.
 14. Press `p` again to lift the protection. The entry is copy-on-write, as it was before.
 
+## Good to know
+
 `p` works wherever `w` does, on a writable, shared-write or copy-on-write entry. A child starts with
 its parent's protection, and each lifts its own. A private page that was protected during a fork
 comes back as copy-on-write, so that it stays private. Snapshots don't hold protection.
@@ -71,6 +103,8 @@ works on a full machine. A machine with up to 20,000 mappings stays quick, forks
 Larger ones work, but more slowly.
 
 ## Snapshots
+
+A snapshot is a text file that describes a machine, like this one:
 
     levels 3 2 3   # the bits of each level's index: 2 to 4 levels, of 1 to 10 bits
     offset 8       # the bits of the offset, from 1 to 16
@@ -93,9 +127,8 @@ the writes would show in what should be a private copy.
 
 ## What's proved
 
-These hold for every machine, whether it was invented, loaded or changed since. The proofs cover
-what the program works out. Reading keys and snapshots, and drawing the answers, are only tested.
-The proofs don't rule out a crash.
+These hold for every machine, whether it was invented, loaded or changed since. They cover what the
+program works out, and not how it's drawn.
 
 ### Addresses
 
@@ -121,6 +154,8 @@ The proofs don't rule out a crash.
 - The total of pages in use counts each mapped page once.
 - Ending a process frees exactly the pages that it maps and nobody else does, lists each once, and
   changes nobody else's tables.
+- The pages that a process is said to share, and that ending it would keep, are exactly those that
+  it and another process both map.
 
 ### Reads and writes
 
@@ -170,37 +205,42 @@ A protected entry counts as read-only here.
 
 ## What's checked as it runs
 
-That a new mapping's indexes and a chosen entry are inside their tables, that an entry exists when
-it's written through or protected, that only one with writing is ever protected, that a fork's
-parent is running and its child's pid is unused, and that the entries which undo keeps are there.
-Only a bug in the program could fail one of these.
+The program checks that a new mapping's indexes and a chosen entry are inside their tables, that an
+entry exists when it's written through or protected, that only one with writing is ever protected,
+that a fork's parent is running and its child's pid is unused, and that the entries which undo keeps
+are there. Only a bug in the program could fail one of these checks.
 
 ## What's only tested
 
-Reading and writing snapshots, inventing machines, what each key, click or paste does, moving among
-entries, how much Backspace erases, which screen undo returns to, the memory that undo takes, and
-everything that's drawn. That includes which entries are marked as possible, that a protected one is
-shown as read-only, the reason that's given for a read or a write, the counts of shared pages and of
-processes, the list of pages that ending a process keeps, a child's name and its place in the list,
-and the warning that too few pages are free.
+Tests alone cover reading and writing snapshots, inventing machines, what each key, click or paste
+does, moving among entries, how much Backspace erases, which screen undo returns to, the memory that
+undo takes, and everything that's drawn. That includes which entries are marked as possible, that a
+protected one is shown as read-only, the reason that's given for a read or a write, the count of
+processes that map a page, a child's name and its place in the list, and the warning that too few
+pages are free.
 
-- src/view/level_boxes.tests loads snapshots of any shape, types all or part of an address in any process, or
-  moves by the arrows and climbs from a page, and reads the screen as a student would. Every drawn
-  entry, the address's bits, and the physical address or the level that failed have to agree with
-  the snapshot.
-- src/view/tables_screen.tests pastes any address in either base, and expects the screen that typing it gives.
+`stet prove` checks the proofs, and `stet test --scripts` runs the tests. These do the most:
+
+- src/view/level_boxes.tests loads snapshots of any shape, types all or part of an address in any
+  process, or moves by the arrows and climbs from a page, and reads the screen as a student would.
+  Every drawn entry, the address's bits, and the physical address or the level that failed have to
+  agree with the snapshot.
+- src/view/tables_screen.tests pastes any address in either base, and expects the screen that typing
+  it gives.
 - src/view/model.tests writes, protects, lifts, forks, ends processes and undoes by keys, on a small
   machine. Each question has to match what then happens. After each step, the overview, every page's
   screen and every list of mappings have to agree with a plain list.
 - src/protection.tests protects any entries, forks and lifts every protection. That has to give the
   machine that the fork alone would.
-- src/view/protection_by_keys.tests has the child lift all its protection and write to every copy-on-write entry.
-  One of those has to fault exactly if the question warned.
+- src/view/protection_by_keys.tests has the child lift all its protection and write to every
+  copy-on-write entry. One of those has to fault exactly if the question warned.
 - src/fork.tests has parent and child write in any order after a fork. Their private writes never
   meet and their shared ones always do, and the child's take as many pages as the question said.
-- src/view/view.tests checks that long names, labels and numbers push no pid, access, amount or verdict
-  out of a sentence at 80 by 24, that a message lasts until the mouse moves the selection, and that
-  no key, click, paste or resize causes a panic.
+- src/view/long_names.tests checks that long names, labels and numbers push no pid, access, amount
+  or verdict out of a sentence at 80 by 24.
+- src/view/mouse.tests checks that a message lasts until the mouse moves the selection.
+- src/view/random_input.tests checks that no key, click, paste or resize causes a panic.
+- src/view/tour.tests checks the picture and the tour on this page.
 - test/run.stet plays the largest machine on a real terminal.
 - test/undo.stet repeats each kind of step on a large machine, and expects the memory to stay level.
   It also makes and undoes 1,000 changes of protection and 1,000 forks, in under 200 MB.

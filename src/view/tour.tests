@@ -1,6 +1,14 @@
 // What README.md tells a newcomer to try.
 import ./screen_helpers { Student, down, list_rows, up }
 
+const readme: [u8] = embed "../../README.md"
+
+test "the picture in README.md is what typing 05a7 shows" {
+  // It leaves out the title bar and the hints.
+  lines = Student.load().press("05a7").lines()[1..22].map(line => "{"    {line}".trim_end()}")
+  expect readme.contains(lines.join("\n"))
+}
+
 test "the tour in README.md goes as it says" {
   var student = Student.load()
   expect student.press("05a7\rwu{down}\rx08mk\x1b+\rl{down.repeat(3)}w")
