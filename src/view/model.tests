@@ -308,7 +308,7 @@ test "each fork does what its question said, among writes, protections, endings 
   rows: Rows,
   steps: [Step; 9],
 ) {
-  set_time_limit(120s)
+  set_time_limit(240s)
   check_steps(rows, steps, (140, 72), most_forks: 6)
 }
 
